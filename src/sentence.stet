@@ -1,0 +1,35 @@
+// A contributed sentence and its translation.
+import unicode
+import ./spelling { Word }
+
+// `words` has each of the sentence's words once.
+pub type Sentence {
+  pub readonly samoan: Text,
+  pub readonly translation: Text,
+  pub readonly words: List<Word>,
+}
+  claim every i in 0..@words.size {
+    every j in 0..i { @words[i] != @words[j] }
+  }
+
+pub table Fault  | message: Str {
+  no_words       | "the sentence has no words"
+  no_translation | "the sentence has no translation"
+}
+
+pub fn Sentence.new(samoan: Str, translation: Str) -> Sentence {
+  standard = spelling.standardize(samoan)
+  var words = List<Word>()
+  for word in spelling.words(standard) { words.push_unique(word) }
+  if words.is_empty() { fail Fault.no_words }
+
+  meaning = on_one_line(translation)
+  if meaning.is_empty() { fail Fault.no_translation }
+  Sentence { samoan: on_one_line(standard), translation: meaning, words }
+}
+
+// A spreadsheet's cell may hold line breaks, or codes that a terminal would obey.
+fn on_one_line(text: Str) -> Text {
+  parts = unicode.split_where(text, char => char.is_space() or char.is_unsafe_to_print())
+  parts.filter(part => not part.is_empty()).join(" ")
+}

@@ -1,0 +1,64 @@
+test "length marks and glottal stops distinguish words" {
+  expect words("tama tamā tāma") == ["tama", "tamā", "tāma"]
+  expect words("ava 'ava āvā") == ["ava", "ʻava", "āvā"]
+  expect words("sau sa'u sau'") == ["sau", "saʻu", "sauʻ"]
+}
+
+test "a glottal stop is the same however it's typed" {
+  mark = each("ʻ", "'", "‘", "’", "‛", "`", "´", "′", "＇", "ʼ", "ʽ", "ʾ", "ʿ")
+  expect words("{mark}O le va{mark}a") == ["ʻo", "le", "vaʻa"]
+}
+
+test "a length mark is the same however it's typed" {
+  expect words(each("tamā", "tama\u{304}", "tama¯", "tamaˉ", "TAMĀ", "TAMA\u{304}")) == ["tamā"]
+}
+
+test "other accents are kept, even with no composed form" {
+  expect words("tamâ tama\u{305}") == ["tamâ", "tama\u{305}"]
+}
+
+test "punctuation, numerals and stray marks aren't words" {
+  expect words(`"Tālofa, Sina!" — 12 ' (ioe)`) == ["tālofa", "sina", "ioe"]
+  expect words("faʻa-Sāmoa") == ["faʻa", "sāmoa"]
+  expect words("").is_empty()
+}
+
+test "invisible characters don't make a new word" {
+  expect words("\u{feff}fa\u{ad}le\u{a0}tele\u{200b}lava") == ["fale", "tele", "lava"]
+}
+
+table Onset | letter: Str {
+  bare      | ""
+  glottal   | "ʻ"
+  t         | "t"
+}
+
+table Vowel | long: Str {
+  a         | "ā"
+  e         | "ē"
+  i         | "ī"
+  o         | "ō"
+  u         | "ū"
+}
+
+data Syllable { onset: Onset, vowel: Vowel, is_long: Bool }
+
+fn spelled(syllables: [Syllable]) -> Text {
+  var word = ""
+  for syllable in syllables {
+    word.add(syllable.onset.letter)
+    word.add(if syllable.is_long { syllable.vowel.long } else { syllable.vowel.name })
+  }
+
+  word
+}
+
+test "a word keeps every one of its marks" (first: Syllable, rest: List<Syllable>) {
+  word = spelled([first]) + spelled(rest)
+  typed = unicode.nfd(unicode.upper(word)).replace("ʻ", "'")
+  expect words("{word}, {typed}.") == [word, word]
+}
+
+test "a word reads back as itself" (text: Text) {
+  for word in words(text) { expect words(word) == [word] }
+}
