@@ -1,0 +1,112 @@
+// The teaching order: which words each sentence brings in, and which sentences bring in too many.
+import ./sentence { Sentence }
+import ./spelling { Word }
+
+// A sentence at its place in the order, with those of its words that are unfamiliar there.
+pub data Step { sentence: Sentence, new_words: List<Word> }
+
+// A flagged step is left out of the lessons, so it teaches nothing.
+pub fn Step.is_flagged(self) -> Bool { @new_words.size > 1 }
+
+// `taught_at` has the place of the step that introduces each word.
+pub type Order {
+  pub readonly starting: Set<Word>,
+  pub readonly steps: List<Step> = [],
+  taught_at: Map<Word, Size> = Map(),
+}
+  // A step's new words are just those that a learner hasn't met before it, once each.
+  claim every place, step in @steps {
+    every word: Word {
+      step.new_words.has(word)
+        == (step.sentence.words.has(word) and not is_met(@starting, @steps, place, word))
+    }
+  }
+  claim every step in @steps { has_no_repeats(step.new_words) }
+
+  claim every word, place in @taught_at { place < @steps.size and teaches(@steps[place], word) }
+  claim every place, step in @steps {
+    every word: Word {
+      if teaches(step, word) and not @starting.has(word) {
+        @taught_at.get(word) is some(first) and first <= place
+      }
+    }
+  }
+
+spec fn has_no_repeats(words: [Word]) -> Bool {
+  every i in 0..words.size {
+    every j in 0..i { words[i] != words[j] }
+  }
+}
+
+spec fn teaches(step: Step, word: Word) -> Bool {
+  step.new_words.size <= 1 and step.sentence.words.has(word)
+}
+
+// Whether a learner has met the word before reaching `place`.
+pub spec fn is_met(starting: Set<Word>, steps: [Step], place: Int, word: Word) -> Bool {
+  starting.has(word) or any earlier, step in steps { earlier < place and teaches(step, word) }
+}
+
+pub fn Order.new(take starting: Set<Word>, sentences: [Sentence]) -> Order {
+  claim result.starting == old starting
+  claim result.steps.size == sentences.size
+  claim every place, step in result.steps { step.sentence == sentences[place] }
+
+  var order = Order { starting }
+  for sentence in sentences { order.push(sentence) }
+  order
+}
+
+fn Order.push(edit self, sentence: Sentence) {
+  claim @starting == old @starting
+  claim @steps.size == old @steps.size + 1 and @steps[old @steps.size].sentence == sentence
+  claim every place, step in old @steps { @steps[place] == step }
+
+  step = Step { sentence, new_words: @unfamiliar_words(sentence, @steps.size) }
+  if step.new_words is [word] { @taught_at[word] = @steps.size }
+  @steps.push(step)
+}
+
+pub fn Order.is_familiar(self, word: Word, place: Size) -> Bool {
+  claim result == is_met(@starting, @steps, place, word)
+
+  @starting.has(word) or (@taught_at.get(word) is some(first) and first < place)
+}
+
+// Returns the words that the sentence would bring in if it stood at `place`.
+pub fn Order.unfamiliar_words(self, sentence: Sentence, place: Size) -> List<Word> {
+  claim every word: Word {
+    result.has(word) == (sentence.words.has(word) and not is_met(@starting, @steps, place, word))
+  }
+
+  claim has_no_repeats(result)
+
+  sentence.words.filter(word => not @is_familiar(word, place))
+}
+
+pub fn Order.sentences(self) -> List<Sentence> { @steps.map(step => step.sentence) }
+
+pub fn Order.flagged_count(self) -> Size { @steps.count(step => step.is_flagged()) }
+
+// Returns the steps that learners see.
+pub fn Order.taught(self) -> List<Step> {
+  // No sentence is left out unless it's flagged.
+  claim every step in @steps { step.is_flagged() or result.has(step) }
+
+  // Of any two words in a sentence, a learner started with one, or has read it in an earlier one.
+  claim every place, step in result {
+    every a in step.sentence.words {
+      every b in step.sentence.words {
+        a == b or is_read(@starting, result, place, a) or is_read(@starting, result, place, b)
+      }
+    }
+  }
+
+  @steps.filter(step => not step.is_flagged())
+}
+
+// This goes by the sentences alone, and relies on nothing that was worked out about them.
+spec fn is_read(starting: Set<Word>, steps: [Step], place: Int, word: Word) -> Bool {
+  starting.has(word)
+    or any earlier, step in steps { earlier < place and step.sentence.words.has(word) }
+}
