@@ -86,6 +86,10 @@ pub fn Order.unfamiliar_words(self, sentence: Sentence, place: Size) -> List<Wor
 
 pub fn Order.sentences(self) -> List<Sentence> { @steps.map(step => step.sentence) }
 
+pub fn Order.place_of(self, sentence: Sentence) -> Size? {
+  @steps.find_where(step => step.sentence == sentence)
+}
+
 pub fn Order.flagged_count(self) -> Size { @steps.count(step => step.is_flagged()) }
 
 // Returns the steps that learners see.

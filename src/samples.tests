@@ -1,4 +1,5 @@
-// Short ways for tests to make sentences.
+// Short ways for tests to make sentences and courses.
+import ./course { Course }
 import ./sentence { Sentence }
 import ./spelling { Word }
 
@@ -9,6 +10,13 @@ pub fn said(samoan: Str) -> Sentence {
 pub fn all_said(texts: [Str]) -> List<Sentence> { texts.map(text => said(text)) }
 
 pub fn vocabulary(text: Str) -> Set<Word> { Set.of(spelling.words(text)) }
+
+// A course whose learners start with "le".
+pub fn course_of(accepted: [Str], waiting: [Str]) -> Course {
+  var made = Course.new(vocabulary("le"), all_said(accepted) + all_said(waiting))
+  for place, text in accepted { made.set_status(said(text), :accepted(place)) }
+  made
+}
 
 // Generated sentences use few words, so that they overlap. Most differ only by a mark.
 pub table DrawnWord | spelling: Str {

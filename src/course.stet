@@ -1,0 +1,88 @@
+// All the contributed sentences, and what the speaker has decided about each.
+import ./order { Order }
+import ./sentence { Sentence }
+import ./spelling { Word }
+
+// Where a sentence goes if it's kept out of the ordinary lessons.
+pub type Pile = rejected | respectful
+
+pub type Status = waiting | accepted(place: Size) | set_aside(Pile)
+
+// `sentences` is in the order that they were contributed.
+pub type Course {
+  pub readonly sentences: Set<Sentence>,
+  pub readonly order: Order,
+  pub readonly piles: Map<Sentence, Pile>,
+}
+  // A sentence that's rejected, or saved for respectful speech, is never in the lessons.
+  claim every step in @order.steps { not @piles.has(step.sentence) }
+
+pub type Refusal = already_accepted | too_many_new(List<Word>)
+
+pub fn Course.new(starting: Set<Word>, contributed: [Sentence]) -> Course {
+  Course { sentences: Set.of(contributed), order: Order.new(starting, []), piles: Map() }
+}
+
+pub fn Course.status(self, sentence: Sentence) -> Status {
+  if @order.place_of(sentence) is some(place) { return :accepted(place) }
+  if @piles.get(sentence) is some(pile) { :set_aside(pile) } else { :waiting }
+}
+
+pub fn Course.waiting(self) -> List<Sentence> {
+  claim every sentence in result { not @piles.has(sentence) }
+
+  accepted = Set.of(@order.sentences())
+  @sentences.keys().filter(sentence => not accepted.has(sentence) and not @piles.has(sentence))
+}
+
+pub fn Course.pile(self, pile: Pile) -> List<Sentence> {
+  @sentences.keys().filter(sentence => @piles.get(sentence) == pile)
+}
+
+// Puts the sentence in the lessons, ahead of the one that's now at `place`.
+pub fn Course.accept(edit self, sentence: Sentence, place: Size) {
+  require place <= @order.steps.size
+  claim succeeds
+    == ((old @order).place_of(sentence) is none
+      and (old @order).unfamiliar_words(sentence, place).size <= 1)
+  claim if succeeds { @order.steps[place].sentence == sentence } else { identical(self, old self) }
+
+  if @order.place_of(sentence) is not none { fail Refusal.already_accepted }
+  new_words = @order.unfamiliar_words(sentence, place)
+  if new_words.size > 1 { fail Refusal.too_many_new(new_words) }
+  @set_status(sentence, :accepted(place))
+}
+
+// Moves a sentence from wherever it is, and works out every flag again. Unlike `accept`, this can
+// put a sentence where it's flagged, as undoing its removal has to.
+pub fn Course.set_status(edit self, sentence: Sentence, status: Status) {
+  // The other accepted sentences stay, in the same order, with the same starting vocabulary.
+  spec others = (old @order).sentences().filter(other => other != sentence)
+  claim @order.sentences()
+    == if status is :accepted(place) {
+      others[..place] + [sentence] + others[place..]
+    } else {
+      others
+    }
+
+  claim @order.starting == old @order.starting
+  claim if status is :set_aside(pile) {
+    @piles.get(sentence) == pile
+  } else {
+    not @piles.has(sentence)
+  }
+
+  claim every other: Sentence {
+    other == sentence or @piles.get(other) == (old @piles).get(other)
+  }
+
+  var accepted = @order.sentences().filter(other => other != sentence)
+  _ = @piles.swap_remove(sentence)
+  match status {
+    :waiting => {}
+    :accepted(place) => accepted.insert(place, sentence)
+    :set_aside(pile) => @piles[sentence] = pile
+  }
+
+  @order = Order.new(@order.starting, accepted)
+}
