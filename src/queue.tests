@@ -1,0 +1,42 @@
+import ./samples { course_of, said }
+
+fn offered(course: Course) -> List<Text> { offers(course).map(offer => offer.sentence.samoan) }
+
+test "only waiting sentences with exactly one unfamiliar word are offered" {
+  var course = course_of(["le tama"], ["tama", "sau le teine", "le fale", "le maota", "alu, alu"])
+  course.set_status(said("le maota"), :set_aside(each(:rejected, :respectful)))
+  expect offered(course) == ["alu, alu", "le fale"]
+}
+
+test "the word that unlocks the most others comes first" {
+  course =
+    course_of([], ["le fale", "le tama", "sau le tama", "alu le tama", "tama, alu", "fale tele"])
+  expect offered(course) == ["le tama", "le fale"]
+  expect offers(course).map(offer => offer.unlocks.join(" ")) == ["sau alu", "tele"]
+}
+
+test "a word isn't unlocked if it can be taught already, or would still be out of reach" {
+  course = course_of([], ["le fale", "le tama", "fale tama", "tama sau nei"])
+  expect offers(course).all(offer => offer.unlocks.is_empty())
+  expect offered(course) == ["le fale", "le tama"]
+}
+
+test "a word is neglected after eight sentences without it, and revisiting it is favored" {
+  var course = course_of(
+    ["le tama", "le a", "le e", "le i", "le o", "le u", "le fa", "le ga"],
+    ["le la", "sau le ga", "sau le tama"],
+  )
+  expect offered(course) == ["le la", "sau le ga", "sau le tama"]
+
+  course.accept(said("le la"), 8)
+  expect offered(course) == ["sau le tama", "sau le ga"]
+  expect offers(course)[0].revisits == ["tama"]
+}
+
+test "a starting word can be neglected, and an unlock counts for more than a revisit" {
+  course = course_of(["a", "e", "i", "o", "u", "fa", "ga", "la"], ["le tama", "a sau", "sau nei"])
+  expect offered(course) == ["a sau", "le tama"]
+  expect offers(course)[1].revisits == ["le"]
+}
+
+test "an empty course offers nothing" { expect offered(course_of([], [])).is_empty() }
