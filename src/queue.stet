@@ -30,14 +30,40 @@ spec fn adds_just_its_word(order: Order, offer: Offer) -> Bool {
   }
 }
 
-// Returns the offers, best first. A tie goes to the shorter sentence, and then to the earlier one.
+// Returns the repairs, and then the other offers, best first.
 pub fn offers(course: Course) -> List<Offer> {
   claim every offer in result { adds_just_its_word(course.order, offer) }
   claim every offer in result { not course.piles.has(offer.sentence) }
 
-  next_steps(course.order, course.waiting())
+  waiting = course.waiting()
+  first = repairs(course.order, waiting)
+  repairing = Set.of(first.map(offer => offer.sentence))
+  first + next_steps(course.order, waiting).filter(offer => not repairing.has(offer.sentence))
 }
 
+// A repair goes just ahead of a flagged sentence, and teaches one of the words that it's flagged
+// for. The earliest comes first, since mending that often clears the later flags too.
+fn repairs(order: Order, waiting: [Sentence]) -> List<Offer> {
+  claim every offer in result {
+    adds_just_its_word(order, offer) and waiting.has(offer.sentence)
+  }
+
+  var found = List<Offer>(), offered = Set<Sentence>()
+  for place, step in order.steps {
+    if not step.is_flagged() { continue }
+    for sentence in waiting {
+      if not step.new_words.any(missing => sentence.words.has(missing)) { continue }
+      [word] = order.unfamiliar_words(sentence, place) else continue
+      if offered.has(sentence) { continue }
+      offered.add(sentence)
+      found.push(Offer { sentence, place, word })
+    }
+  }
+
+  found
+}
+
+// These go at the end. A tie goes to the shorter sentence, and then to the earlier one.
 fn next_steps(order: Order, waiting: [Sentence]) -> List<Offer> {
   claim every offer in result {
     adds_just_its_word(order, offer) and waiting.has(offer.sentence)

@@ -1,4 +1,4 @@
-import ./samples { course_of, said }
+import ./samples { Drawn, course_of, said, vocabulary }
 
 fn offered(course: Course) -> List<Text> { offers(course).map(offer => offer.sentence.samoan) }
 
@@ -40,3 +40,40 @@ test "a starting word can be neglected, and an unlock counts for more than a rev
 }
 
 test "an empty course offers nothing" { expect offered(course_of([], [])).is_empty() }
+
+test "a sentence that supplies a flagged one's word is offered first, once, and ahead of it" {
+  var course =
+    course_of(["le fale", "sau le tama", "alu le tama"], ["le teine", "teine lelei", "fale tama"])
+  expect offers(course).map(offer => (offer.sentence, offer.place))
+    == [(said("fale tama"), 1), (said("le teine"), 3)]
+
+  course.accept(said("fale tama"), 1)
+  expect course.order.flagged_count() == 0
+}
+
+test "a repair can't rely on a word that's taught after the flag" {
+  course = course_of(["sau le tama", "le fale"], ["fale tama"])
+  expect offers(course).map(offer => offer.place) == [2]
+}
+
+test "no sentence that fits is passed over, and accepting an offer flags nothing" (
+  accepted: List<Drawn>,
+  waiting: List<Drawn>,
+) {
+  var course = Course.new(vocabulary("le"), (accepted + waiting).map(one => one.sentence()))
+  for one in accepted { course.set_status(one.sentence(), :accepted(0)) }
+  queue = offers(course)
+  for sentence in course.waiting() {
+    if course.order.unfamiliar_words(sentence, course.order.steps.size).size == 1 {
+      expect queue.count(offer => offer.sentence == sentence) == 1
+    }
+  }
+
+  for offer in queue {
+    var after = copy course
+    after.accept(offer.sentence, offer.place)
+    taught = Set.of(after.order.taught().map(step => step.sentence))
+    expect taught.has(offer.sentence)
+    expect course.order.taught().all(step => taught.has(step.sentence))
+  }
+}
