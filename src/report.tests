@@ -1,0 +1,48 @@
+import ./samples { course_of, said }
+
+test "the lessons leave out flagged and rejected sentences, and end with respectful speech" {
+  var course = course_of(["le tama", "sau le teine", "tama"], ["afio le tama aliʻi", "le fael"])
+  course.set_status(said("afio le tama aliʻi"), :set_aside(:respectful))
+  course.set_status(said("le fael"), :set_aside(:rejected))
+  expect lessons(course) == """
+    Draft: 1 flagged sentence is left out.
+
+    Lesson 1
+    ========
+
+    le tama
+        (le tama)
+        New: tama
+
+    tama
+        (tama)
+        Practice
+
+    Respectful speech
+    =================
+
+    afio le tama aliʻi
+        (afio le tama aliʻi)
+        New: afio, aliʻi
+
+    """
+}
+
+test "the ninth sentence begins the second lesson" {
+  text = lessons(course_of(["a", "e", "i", "sau tama", "o", "u", "fa", "ga", "la", "mo"], []))
+  expect text.ends_with("New: la\n\nLesson 2\n========\n\nmo\n    (mo)\n    New: mo\n")
+}
+
+test "the words that need examples are a table" {
+  expect words_needed(course_of(["le tamā"], ["sau nei"])).lines()[2..] == [
+    "Word  Usable  Stuck  As in",
+    "nei        0      1  sau nei = (sau nei)",
+    "sau        0      1  sau nei = (sau nei)",
+    "tamā       1      0  le tamā = (le tamā)",
+  ]
+}
+
+test "an empty course says so" {
+  expect lessons(course_of([], [])) == "There are no lessons yet.\n"
+  expect words_needed(course_of([], [])) == "Every word has enough example sentences.\n"
+}
