@@ -1,0 +1,1 @@
+ʻo le lenei e ʻua
