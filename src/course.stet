@@ -20,7 +20,20 @@ pub type Course {
 pub type Refusal = already_accepted | too_many_new(List<Word>)
 
 pub fn Course.new(starting: Set<Word>, contributed: [Sentence]) -> Course {
-  Course { sentences: Set.of(contributed), order: Order.new(starting, []), piles: Map() }
+  Course.resume(starting, contributed, [], Map())
+}
+
+// A sentence that's been decided stays in the course, even if it's no longer contributed.
+pub fn Course.resume(
+  starting: Set<Word>,
+  contributed: [Sentence],
+  accepted: [Sentence],
+  piles: Map<Sentence, Pile>,
+) -> Course {
+  require every sentence in accepted { not piles.has(sentence) }
+
+  sentences = Set.of(contributed + accepted + piles.keys())
+  Course { sentences, order: Order.new(starting, accepted), piles }
 }
 
 pub fn Course.status(self, sentence: Sentence) -> Status {

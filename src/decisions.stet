@@ -1,0 +1,59 @@
+// The saved form of the speaker's decisions. It holds each sentence whole, so that a later edit to
+// the spreadsheet can't change what was approved. Words and flags are worked out again on loading.
+import json { Json }
+import ./contributions { Unreadable }
+import ./course { Course, Pile }
+import ./sentence { Sentence }
+import ./spelling { Word }
+
+data SavedSentence { samoan: Text, translation: Text }
+
+// `accepted` is in teaching order.
+data Decisions {
+  accepted: List<SavedSentence>,
+  respectful: List<SavedSentence>,
+  rejected: List<SavedSentence>,
+}
+
+Decisions is Json { is_saved = true }
+
+pub fn encode(course: Course) -> Text {
+  decisions = Decisions {
+    accepted: to_saved(course.order.sentences()),
+    respectful: to_saved(course.pile(:respectful)),
+    rejected: to_saved(course.pile(:rejected)),
+  }
+
+  "{json.pretty(json.encode(decisions))}\n"
+}
+
+pub fn decode(saved: [u8], starting: Set<Word>, contributed: [Sentence]) -> Course {
+  decisions = json.decode_saved<Decisions>(saved) catch e { fail Unreadable { message: "{e}" } }
+  accepted = from_saved(decisions.accepted)
+  respectful = from_saved(decisions.respectful)
+  rejected = from_saved(decisions.rejected)
+
+  var decided = Set<Sentence>()
+  for one in accepted + respectful + rejected {
+    if decided.has(one) {
+      fail Unreadable { message: "\"{one.samoan}\" is listed twice" }
+    }
+
+    decided.add(one)
+  }
+
+  var piles = Map<Sentence, Pile>()
+  for one in respectful { piles[one] = :respectful }
+  for one in rejected { piles[one] = :rejected }
+  Course.resume(starting, contributed, accepted, piles)
+}
+
+fn to_saved(sentences: [Sentence]) -> List<SavedSentence> {
+  sentences.map(one => SavedSentence { samoan: one.samoan, translation: one.translation })
+}
+
+fn from_saved(saved: [SavedSentence]) -> List<Sentence> {
+  saved.map(one => Sentence.new(one.samoan, one.translation) catch fault {
+    fail Unreadable { message: "\"{one.samoan}\": {fault.message}" }
+  })
+}
