@@ -48,3 +48,17 @@ pub fn words(text: Str) -> List<Word> {
 
   found
 }
+
+// Cuts standardized text into its words and what lies between them, and drops nothing.
+pub fn pieces(text: Str) -> List<Text> {
+  var found = List<Text>(), rest = text
+  while not rest.is_empty() {
+    (word, after_word) = unicode.split_prefix_where(rest, is_part_of_word)
+    (gap, after_gap) = unicode.split_prefix_where(after_word, char => not is_part_of_word(char))
+    found.push(word)
+    found.push(gap)
+    rest = after_gap
+  }
+
+  found
+}

@@ -62,3 +62,5 @@ test "a word keeps every one of its marks" (first: Syllable, rest: List<Syllable
 test "a word reads back as itself" (text: Text) {
   for word in words(text) { expect words(word) == [word] }
 }
+
+test "the pieces of a text make up the whole" (text: Text) { expect pieces(text).join("") == text }
