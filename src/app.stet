@@ -7,6 +7,8 @@ pub type App {
   pub readonly rows: List<Offer> = [],
   pub selected: Size = 0,
   pub readonly notice: Text = "",
+  // Counts the changes to the course, so that main knows when to save.
+  pub readonly revision: Size = 0,
 }
 
 pub fn App.new(take course: Course) -> App {
@@ -31,8 +33,7 @@ pub fn App.accept(edit self) {
     return
   }
 
-  @notice = "{outcome(:accepted(offer.place))}: {offer.sentence.samoan}"
-  @refresh()
+  @note_change("{outcome(:accepted(offer.place))}: {offer.sentence.samoan}")
 }
 
 pub fn App.reject(edit self) { @move_selected(:set_aside(:rejected)) }
@@ -42,7 +43,12 @@ pub fn App.save_as_respectful(edit self) { @move_selected(:set_aside(:respectful
 fn App.move_selected(edit self, status: Status) {
   offer = @rows.get(@selected) else return
   @course.set_status(offer.sentence, status)
-  @notice = "{outcome(status)}: {offer.sentence.samoan}"
+  @note_change("{outcome(status)}: {offer.sentence.samoan}")
+}
+
+fn App.note_change(edit self, notice: Str) {
+  @notice = notice
+  @revision += 1
   @refresh()
 }
 

@@ -1,14 +1,63 @@
-// The files in a course's folder.
+// The files in a course's folder. Volunteers write the first two, and the program the others.
 import io
-import ./contributions { Unreadable }
+import ./contributions
 import ./course { Course }
+import ./decisions
+import ./report
 import ./spelling
 
+const sentences_file = "sentences.csv"
+const starting_file = "starting-words.txt"
+const decisions_file = "decisions.json"
+const lessons_file = "lessons.txt"
+const words_file = "words-needed.txt"
+
+pub data Failure { message: Text }
+
+fn file_failure(error: io.Error) -> Failure { Failure { message: "{error.unquoted()}" } }
+
+// Two speakers in one folder would overwrite each other's decisions.
+pub fn lock(folder: Path) -> io.Lock {
+  io.lock("{folder}/", 0s) catch e {
+    if e.reason is :busy {
+      fail Failure { message: "this course is already open somewhere else" }
+    }
+
+    fail file_failure(e)
+  }
+}
+
 pub fn load(folder: Path) -> Course {
-  contributed = contributions.parse(io.read_text("{folder}/sentences.csv")) catch Unreadable(e) {
-    fail Unreadable { message: "sentences.csv: {e.message}" }
+  read_course(folder) catch io.Error(e) { fail file_failure(e) }
+}
+
+fn read_course(folder: Path) -> Course {
+  sheet = io.read_text("{folder}/{sentences_file}")
+  contributed = contributions.parse(sheet) catch e {
+    fail Failure { message: "{sentences_file}: {e.message}" }
   }
 
-  starting = Set.of(spelling.words(io.read_text("{folder}/starting-words.txt")))
-  Course.new(starting, contributed)
+  starting = Set.of(spelling.words(io.read_text("{folder}/{starting_file}")))
+  saved = io.read("{folder}/{decisions_file}") catch io.Error { reason: :missing, .. } {
+    return Course.new(starting, contributed)
+  }
+
+  decisions.decode(saved, starting, contributed) catch e {
+    fail Failure { message: "{decisions_file}: {e.message}" }
+  }
+}
+
+pub fn save(folder: Path, course: Course) {
+  io.save("{folder}/{decisions_file}", decisions.encode(course)) catch e { fail file_failure(e) }
+  write_reports(folder, course)
+}
+
+pub fn write_reports(folder: Path, course: Course) {
+  write_report("{folder}/{lessons_file}", report.lessons(course))
+  write_report("{folder}/{words_file}", report.words_needed(course))
+}
+
+// A report is made again at each start, so it needn't survive a power cut.
+fn write_report(path: Path, text: Str) {
+  io.save(path, text, durable: false) catch e { fail file_failure(e) }
 }

@@ -7,9 +7,10 @@ import screen_io { ScreenIo }
 import system
 import terminal
 import extra/term_ui as ui
+import extra/tui { Style }
 import ./app { App }
-import ./contributions { Unreadable }
-import ./folder
+import ./decisions
+import ./folder { Failure }
 import ./view
 
 // Builds a course from the sentences.csv and starting-words.txt in FOLDER.
@@ -20,17 +21,44 @@ Options is cli.Cli { folder as "FOLDER" }
 // How long the program has to finish after a signal such as SIGTERM.
 const time_to_stop = 5s
 
-type Failure { message: Text }
+const save_retry_interval = 2s
+
+// `saved_revision` is the app's revision that the folder holds.
+type State { app: App, saved_revision: Size = 0, save_failure: Failure? = none }
+
+fn save_changes(path: Path, edit state: State) {
+  if state.saved_revision == state.app.revision { return }
+  folder.save(path, state.app.course)
+  state.saved_revision = state.app.revision
+  state.save_failure = none
+}
+
+// This saves a decision before the screen confirms it, or else warns until it can.
+fn autosave(path: Path, edit state: State) {
+  if state.save_failure is none or ui.every("save again", save_retry_interval) {
+    save_changes(path, edit state) catch failure { state.save_failure = failure }
+  }
+
+  if state.save_failure is some(failure) {
+    ui.text("NOT SAVED: {failure.message}", style: Style { color: :red, bold: true })
+  }
+}
+
+fn save_or_print(path: Path, edit state: State) {
+  save_changes(path, edit state) catch failure {
+    Console.print(decisions.encode(state.app.course))
+    fail Failure { message: "can't save, so decisions.json is printed above: {failure.message}" }
+  }
+}
 
 // Takes over the terminal, runs the view until it ends, and then puts the terminal back.
-fn run_on_screen(edit app: App) -> ui.Ending {
+fn run_on_screen(path: Path, edit state: State) -> ui.Ending {
   (ending, received) = terminal.full_screen(time_to_stop, screen => with ScreenIo = screen.io() {
-    ui.run(edit app, (edit draft, edit provider) => with ui.View = edit provider {
-      view.show(edit draft)
+    ui.run(edit state, (edit draft, edit provider) => with ui.View = edit provider {
+      view.show(edit draft.app)
+      autosave(path, edit draft)
     })
-  }) catch e {
-    fail Failure { message: "can't use the terminal: {e}" }
-  }
+  })
 
   // If a signal stopped the program, it exits by that signal once main has returned.
   if received is some(signal) { Signals.exit_with_signal(signal) }
@@ -38,15 +66,18 @@ fn run_on_screen(edit app: App) -> ui.Ending {
 }
 
 fn run(path: Path) -> ui.Ending {
-  course = folder.load(path) catch e {
-    match e {
-      Unreadable(problem) => fail Failure { message: problem.message }
-      io.Error(problem) => fail Failure { message: "{problem.unquoted()}" }
-    }
+  _lock = folder.lock(path)
+  var state = State { app: App.new(folder.load(path)) }
+
+  // The volunteers' files may have changed since the last run.
+  folder.write_reports(path, state.app.course)
+  ending = run_on_screen(path, edit state) catch e {
+    save_or_print(path, edit state)
+    fail Failure { message: "can't use the terminal: {e}" }
   }
 
-  var app = App.new(course)
-  run_on_screen(edit app)
+  save_or_print(path, edit state)
+  ending
 }
 
 fn main() -> u8 {

@@ -1,7 +1,9 @@
 // These tests run the real main on a simulated machine.
+import unix
 import extra/tui
 import server/scenarios {
-  CommandResult, HostProcess, becomes_true, remove_file, run_command, start_command, write_file,
+  CommandResult, HostProcess, becomes_true, power_loss, read_file, remove_file, set_disk_fault,
+  run_command, start_command, write_file,
 }
 
 const sheet = """
@@ -68,5 +70,92 @@ test "it says what keeps it from starting" with scenarios {
     write_file("course/sentences.csv", "samoan,translation\nIoe.,")
     expect run_command("course")
       == refusal("sentences.csv: line 2: the sentence has no translation")
+  })
+}
+
+fn file(name: Str) -> Text { read_file("course/{name}") else panic("there's no {name}") }
+
+test "the reports are written at the start, and follow each decision" with scenarios {
+  with_course(() => {
+    program = open_course()
+    expect file("lessons.txt") == "There are no lessons yet.\n"
+    expect file("words-needed.txt").contains("maota")
+    press(program, "as", "Saved for respectful speech: Le maota.")
+    expect file("lessons.txt").contains("New: tama\n\nRespectful speech")
+    expect not file("words-needed.txt").contains("maota")
+    quit(program)
+    expect file("sentences.csv") == sheet
+  })
+}
+
+test "a decision on the screen survives a signal and a power cut" with scenarios {
+  signal: unix.SignalKind = each(:term, :kill)
+  with_course(() => {
+    first = open_course()
+    press(first, "a", "Accepted: Le tama.")
+    first.signal(signal)
+    expect first.wait_for_exit(10s) is not none
+    power_loss()
+
+    second = open_course()
+    expect shows(second, "Sau le tama.") and file("lessons.txt").contains("New: tama")
+    quit(second)
+  })
+}
+
+test "whatever fails in a save, the course opens with every confirmed decision" with scenarios {
+  with_course(() => {
+    program = open_course()
+    press(program, "a", "Accepted: Le tama.")
+    var is_confirmed = false
+    simulate(() => {
+      program.type_text("a")
+      is_confirmed = shows(program, "Accepted: Le maota.")
+        and not program.terminal_output().contains("NOT SAVED")
+    })
+
+    program.signal(:kill)
+    power_loss()
+    quit(open_course())
+    expect file("lessons.txt").contains("New: tama")
+    if is_confirmed { expect file("lessons.txt").contains("New: maota") }
+  })
+}
+
+test "a failed save is shown, and is tried again" with scenarios {
+  with_course(() => {
+    program = open_course()
+    set_disk_fault(:full)
+    press(program, "a", "NOT SAVED")
+    set_disk_fault(:ok)
+    expect becomes_true(5s, () => file("lessons.txt").contains("New: tama"))
+    quit(program)
+  })
+}
+
+test "decisions that can't be saved are printed at the end" with scenarios {
+  with_course(() => {
+    program = open_course()
+    set_disk_fault(:full)
+    program.type_text("aq")
+    expect program.wait_for_exit(5s) == 1
+    expect program.terminal_output().contains(`"samoan": "Le tama."`)
+  })
+}
+
+test "a second speaker is kept out until the first has finished" with scenarios {
+  with_course(() => {
+    first = open_course()
+    expect run_command("course") == refusal("this course is already open somewhere else")
+    quit(first)
+    quit(open_course())
+  })
+}
+
+test "damaged decisions are left alone" with scenarios {
+  with_course(() => {
+    write_file("course/decisions.json", "shopping list")
+    expect run_command("course").stderr.starts_with("one-new-word: decisions.json: ")
+    expect file("decisions.json") == "shopping list"
   })
 }
