@@ -1,10 +1,12 @@
 // The state of the interface, and what the speaker can do to it. It knows nothing about the screen.
 import ./course { Course, Status }
-import ./queue { Offer }
+import ./listing { Row, Tab }
+import ./sentence { Sentence }
 
 pub type App {
   pub readonly course: Course,
-  pub readonly rows: List<Offer> = [],
+  pub readonly tab: Tab = :queue,
+  pub readonly rows: List<Row> = [],
   pub selected: Size = 0,
   pub readonly notice: Text = "",
   // Counts the changes to the course, so that main knows when to save.
@@ -13,18 +15,22 @@ pub type App {
 
 pub fn App.new(take course: Course) -> App {
   var app = App { course }
-  app.refresh()
+  app.open(:queue)
   app
 }
 
-fn App.refresh(edit self) {
-  @rows = queue.offers(@course)
+pub fn App.open(edit self, tab: Tab) {
+  @tab = tab
+  @rows = listing.rows(@course, tab)
   @selected = 0
 }
 
+pub fn App.selected_sentence(self) -> Sentence? { (try @rows.get(@selected)).sentence() }
+
 pub fn App.accept(edit self) {
-  offer = @rows.get(@selected) else return
-  @course.accept(offer.sentence, offer.place) catch refusal {
+  sentence = @selected_sentence() else return
+  place = if @rows[@selected] is :offer(offer) { offer.place } else { @course.order.steps.size }
+  @course.accept(sentence, place) catch refusal {
     @notice = match refusal {
       :already_accepted => "That sentence is already accepted."
       :too_many_new(words) => "Not accepted. It has {words.size} new words: {words.join(", ")}"
@@ -33,23 +39,28 @@ pub fn App.accept(edit self) {
     return
   }
 
-  @note_change("{outcome(:accepted(offer.place))}: {offer.sentence.samoan}")
+  @note_change("{outcome(:accepted(place))}: {sentence.samoan}")
 }
 
 pub fn App.reject(edit self) { @move_selected(:set_aside(:rejected)) }
 
 pub fn App.save_as_respectful(edit self) { @move_selected(:set_aside(:respectful)) }
 
+pub fn App.remove(edit self) { @move_selected(:waiting) }
+
 fn App.move_selected(edit self, status: Status) {
-  offer = @rows.get(@selected) else return
-  @course.set_status(offer.sentence, status)
-  @note_change("{outcome(status)}: {offer.sentence.samoan}")
+  sentence = @selected_sentence() else return
+  @course.set_status(sentence, status)
+  @note_change("{outcome(status)}: {sentence.samoan}")
 }
 
 fn App.note_change(edit self, notice: Str) {
   @notice = notice
   @revision += 1
-  @refresh()
+  @rows = listing.rows(@course, @tab)
+
+  // The queue has been ranked again, so it goes back to its best offer.
+  @selected = if @tab is :queue or @rows.is_empty() { 0 } else { min(@selected, @rows.size - 1) }
 }
 
 table outcome(status: Status) -> Str {

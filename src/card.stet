@@ -1,20 +1,64 @@
 // The card at the top of the screen, which shows the selected row in full.
 import extra/term_ui as ui
 import extra/tui { Run, Style }
+import ./listing { Row }
 import ./queue { Offer }
 import ./sentence { Sentence }
+import ./shortage { Shortage, examples_wanted }
 import ./spelling { Word }
 
 pub const muted = Style { dim: true }
+pub const flag = Style { color: :red, bold: true }
 
 // This isn't underlined or in italics, which would make the marks harder to see.
 pub const new_word = Style { color: :yellow, bold: true }
 
-pub fn show_offer(offer: Offer) {
+pub fn show(row: Row) {
+  match row {
+    :offer(offer) => show_offer(offer)
+    :taught(step, lesson) => show_standing(step.sentence, step.new_words, "In lesson {lesson}.")
+    :flagged(step) => {
+      show_standing(
+        step.sentence,
+        step.new_words,
+        "Flagged, and left out of the lessons until it has just one new word.",
+      )
+    }
+    :unplaced(sentence, new_words) => show_standing(sentence, new_words, prospect(new_words.size))
+    :word(short) => show_shortage(short)
+  }
+}
+
+table prospect(new_word_count: Size) -> Str {
+  0    => "It can be accepted for practice."
+  1    => "It can be accepted now."
+  else => "It has too many new words to be accepted yet."
+}
+
+fn show_offer(offer: Offer) {
   show_sentence(offer.sentence, [offer.word])
   show_words("New word", [offer.word])
-  show_words("Unlocks", offer.unlocks)
-  show_words("Revisits", offer.revisits)
+  if offer.repairs is some(flagged) {
+    show_fact("Needed by", flagged.samoan)
+    ui.text("It would go just ahead of that flagged sentence.")
+  } else {
+    show_words("Unlocks", offer.unlocks)
+    show_words("Revisits", offer.revisits)
+  }
+}
+
+fn show_standing(sentence: Sentence, new_words: [Word], standing: Str) {
+  show_sentence(sentence, new_words)
+  show_words(if new_words.size > 1 { "New words" } else { "New word" }, new_words)
+  ui.label("")
+  ui.text(standing)
+}
+
+fn show_shortage(short: Shortage) {
+  show_sentence(short.example, [short.word])
+  show_fact("Word", short.word)
+  show_fact("Usable", "{short.usable} of the {examples_wanted} sentences that it needs")
+  show_fact("Stuck", "{short.stuck} that no order reaches one new word at a time")
 }
 
 fn show_sentence(sentence: Sentence, new_words: [Word]) {

@@ -15,6 +15,8 @@ pub data Offer {
   sentence: Sentence,
   place: Size,
   word: Word,
+  // The flagged sentence that this would go ahead of, if it's a repair.
+  repairs: Sentence? = none,
   unlocks: List<Word> = [],
   revisits: List<Word> = [],
 }
@@ -56,7 +58,7 @@ fn repairs(order: Order, waiting: [Sentence]) -> List<Offer> {
       [word] = order.unfamiliar_words(sentence, place) else continue
       if offered.has(sentence) { continue }
       offered.add(sentence)
-      found.push(Offer { sentence, place, word })
+      found.push(Offer { sentence, place, word, repairs: step.sentence })
     }
   }
 

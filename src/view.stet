@@ -2,48 +2,91 @@
 import extra/term_ui as ui
 import extra/tui { Style }
 import ./app { App }
-import ./card { muted }
+import ./card { flag, muted }
+import ./listing { Row, Tab }
+import ./order { Order }
+import ./report { sentences_per_lesson }
 import ./sentence { Sentence }
+import ./shortage { examples_wanted }
 import ./spelling { Word }
 
 // This runs again after every key, so it changes the state only inside a handler.
 pub fn show(edit app: App) {
-  ui.label(" One New Word Each", style: Style { bold: true })
+  show_progress(app.course.order)
+  show_tabs(edit app)
   show_rows(edit app)
   ui.column(padding: (1, 0), () => {
     ui.label(app.notice)
     ui.key_help()
   })
 
-  if not app.rows.is_empty() {
-    if ui.is_pressed(:char('a'), help: "accept") { app.accept() }
-    if ui.is_pressed(:char('r'), help: "reject") { app.reject() }
-    if ui.is_pressed(:char('s'), help: "save as respectful") { app.save_as_respectful() }
+  handle_keys(edit app)
+}
+
+fn handle_keys(edit app: App) {
+  if app.selected_sentence() is not none {
+    tab = app.tab
+    if tab is not :lessons and ui.is_pressed(:char('a'), help: "accept") { app.accept() }
+    if tab is not :rejected and ui.is_pressed(:char('r'), help: "reject") { app.reject() }
+    if tab is not :respectful and ui.is_pressed(:char('s'), help: "save as respectful") {
+      app.save_as_respectful()
+    }
+
+    is_decided = tab is :lessons | :respectful | :rejected
+    if is_decided and ui.is_pressed(:char('x'), help: "remove") { app.remove() }
   }
 
   if ui.is_pressed(:char('q'), help: "quit") { ui.quit() }
 }
 
-fn show_rows(edit app: App) {
-  selected = app.rows.get(app.selected)
-    else return ui.panel("", height: :fill, padding: (1, 0), () => {
-      ui.text("No waiting sentence has just one unfamiliar word.")
-    })
-
-  ui.panel(
-    "{app.selected + 1} of {app.rows.size}",
-    padding: (1, 0),
-    () => card.show_offer(selected),
-  )
-  app.selected = ui.list("rows", app.rows.size, app.selected, at => {
-    offer = app.rows[at]
-    show_line(offer.word, muted, offer.sentence, [offer.word])
+fn show_progress(order: Order) {
+  flagged = order.flagged_count()
+  lessons = (order.steps.size - flagged).ceil_div(sentences_per_lesson)
+  words = order.steps.count(step => step.new_words.size == 1)
+  ui.row(gap: 2, padding: (1, 0), () => {
+    ui.label("One New Word Each", style: Style { bold: true })
+    ui.spacer()
+    if flagged > 0 { ui.label("{flagged} flagged", style: flag) }
+    ui.label("{words.with_noun("word", "words")} in {lessons.with_noun("lesson", "lessons")}")
   })
+}
+
+fn show_tabs(edit app: App) {
+  ui.row(() => {
+    for tab in Tab.all {
+      ui.label(" {tab.key} {tab.title} ", style: Style { reverse: tab == app.tab })
+      if ui.is_pressed(:char(tab.key)) { app.open(tab) }
+    }
+  })
+}
+
+fn show_rows(edit app: App) {
+  if app.rows.is_empty() {
+    return ui.panel(app.tab.title, height: :fill, padding: (1, 0), () => ui.text(app.tab.if_empty))
+  }
+
+  title = "{app.tab.title}: {app.selected + 1} of {app.rows.size}"
+  ui.panel(title, padding: (1, 0), () => card.show(app.rows[app.selected]))
+  app.selected = ui.list(app.tab.name, app.rows.size, app.selected, at => show_row(app.rows[at]))
+}
+
+fn show_row(row: Row) {
+  match row {
+    :offer(offer) => show_line(offer.word, muted, offer.sentence, [offer.word])
+    :taught(step, lesson) => show_line("Lesson {lesson}", muted, step.sentence, step.new_words)
+    :flagged(step) => show_line("! Flagged", flag, step.sentence, step.new_words)
+    :unplaced(sentence, []) => show_line("practice", muted, sentence, [])
+    :unplaced(sentence, words) => show_line("{words.size} new", muted, sentence, words)
+    :word(short) => {
+      tag = "{short.usable}/{examples_wanted} {short.word}"
+      show_line(tag, Style {}, short.example, [short.word])
+    }
+  }
 }
 
 fn show_line(tag: Str, tag_style: Style, sentence: Sentence, new_words: [Word]) {
   ui.row(gap: 1, padding: (2, 0), () => {
-    ui.label(tag, style: tag_style, width: :fixed(11))
+    ui.label(tag, style: tag_style, width: :fixed(13))
     ui.styled_text(card.highlighted(sentence, new_words), wraps: false, width: :fill)
     ui.label(sentence.translation, style: muted, width: :percent(38))
   })

@@ -35,3 +35,43 @@ test "only the new word is highlighted, and not one that differs by a mark" {
   runs = card.highlighted(said("Tamā, le tama!"), ["tamā"])
   expect runs.filter(run => run.style == card.new_word).map(run => run.text) == ["Tamā"]
 }
+
+fn begun_app() -> App {
+  App.new(course_of(["le tama", "sau le tama", "le fale", "sau le teine"], ["tama", "moe pepe"]))
+}
+
+test "removing a sentence shows the flags, and the queue offers a repair" {
+  var app = begun_app()
+  screen = press(edit app, "2r")
+  expect screen.contains("2 flagged") and screen.count("! Flagged") == 2
+  expect screen.contains("New words   sau, tama") and screen.contains("1 word in 1 lesson")
+
+  expect press(edit app, "1").contains("Needed by   sau le tama")
+  expect press(edit app, "a2").count("Lesson 1") == 4
+}
+
+test "a waiting sentence can be accepted for practice, but not with two new words" {
+  var app = begun_app()
+  expect press(edit app, "3a").contains("Accepted: tama")
+  expect press(edit app, "a").contains("Not accepted. It has 2 new words: moe, pepe")
+  expect app.course.waiting() == [said("moe pepe")]
+}
+
+test "a sentence that was set aside can be brought back" {
+  var app = fresh_app()
+  expect press(edit app, each("s4x", "r5x")).contains("Back to waiting: le tama")
+  expect app.course == fresh_app().course
+}
+
+test "the words that need examples are listed, and keys there decide nothing" {
+  var app = begun_app()
+  screen = press(edit app, "6arsx")
+  expect screen.contains("0/3 pepe") and screen.contains("2/3 sau")
+  expect app.course == begun_app().course
+}
+
+test "the screen and the report number the lessons alike" {
+  var app = App.new(course_of(["a", "e", "i", "sau tama", "o", "u", "fa", "ga", "la", "mo"], []))
+  screen = press(edit app, "2")
+  expect screen.count("Lesson 1") == 8 and screen.contains("Lesson 2      mo")
+}

@@ -1,0 +1,67 @@
+// The tabs, and the rows that each one lists.
+import ./course { Course }
+import ./order { Order, Step }
+import ./queue { Offer }
+import ./report { sentences_per_lesson }
+import ./sentence { Sentence }
+import ./shortage { Shortage }
+import ./spelling { Word }
+
+pub table Tab | key: Char | title: Str     | if_empty: Str {
+  queue       | '1'       | "Queue"        | "No waiting sentence has just one unfamiliar word."
+  lessons     | '2'       | "Lessons"      | "No sentence has been accepted yet."
+  waiting     | '3'       | "Waiting"      | "No sentence is waiting."
+  respectful  | '4'       | "Respectful"   | "Nothing has been saved for respectful speech."
+  rejected    | '5'       | "Rejected"     | "Nothing has been rejected."
+  words       | '6'       | "Words needed" | "Every word has enough example sentences."
+}
+
+pub type Row =
+  | offer(Offer)
+  | taught(Step, lesson: Size)
+  | flagged(Step)
+  | unplaced(Sentence, new_words: List<Word>)
+  | word(Shortage)
+
+// Returns the sentence that a key acts on when this row is selected.
+pub fn Row.sentence(self) -> Sentence? {
+  match self {
+    :offer(offer) => offer.sentence
+    :taught(step, _) | :flagged(step) => step.sentence
+    :unplaced(sentence, _) => sentence
+    :word(_) => none
+  }
+}
+
+pub fn rows(course: Course, tab: Tab) -> List<Row> {
+  match tab {
+    :queue => queue.offers(course).map(offer => Row.offer(offer))
+    :lessons => lesson_rows(course.order)
+    :waiting => unplaced_rows(course.order, course.waiting())
+    :respectful => unplaced_rows(course.order, course.pile(:respectful))
+    :rejected => unplaced_rows(course.order, course.pile(:rejected))
+    :words => shortage.shortages(course).map(short => Row.word(short))
+  }
+}
+
+fn lesson_rows(order: Order) -> List<Row> {
+  var listed = List<Row>(), taught_count: Size = 0
+  for step in order.steps {
+    if step.is_flagged() {
+      listed.push(:flagged(step))
+    } else {
+      listed.push(:taught(step, taught_count / sentences_per_lesson + 1))
+      taught_count += 1
+    }
+  }
+
+  listed
+}
+
+// The sentences with the fewest new words come first, so those for practice are at the top.
+fn unplaced_rows(order: Order, sentences: [Sentence]) -> List<Row> {
+  sentences
+    .map(one => (one, order.unfamiliar_words(one, order.steps.size)))
+    .sorted_by(((_, new_words)) => new_words.size)
+    .map(((one, new_words)) => Row.unplaced(one, new_words))
+}
