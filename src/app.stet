@@ -3,6 +3,9 @@ import ./course { Course, Status }
 import ./listing { Row, Tab }
 import ./sentence { Sentence }
 
+// What it takes to undo a decision.
+data Move { sentence: Sentence, status_before: Status }
+
 pub type App {
   pub readonly course: Course,
   pub readonly tab: Tab = :queue,
@@ -11,6 +14,7 @@ pub type App {
   pub readonly notice: Text = "",
   // Counts the changes to the course, so that main knows when to save.
   pub readonly revision: Size = 0,
+  history: List<Move> = [],
 }
 
 pub fn App.new(take course: Course) -> App {
@@ -30,6 +34,7 @@ pub fn App.selected_sentence(self) -> Sentence? { (try @rows.get(@selected)).sen
 pub fn App.accept(edit self) {
   sentence = @selected_sentence() else return
   place = if @rows[@selected] is :offer(offer) { offer.place } else { @course.order.steps.size }
+  move = Move { sentence, status_before: @course.status(sentence) }
   @course.accept(sentence, place) catch refusal {
     @notice = match refusal {
       :already_accepted => "That sentence is already accepted."
@@ -39,6 +44,7 @@ pub fn App.accept(edit self) {
     return
   }
 
+  @history.push(move)
   @note_change("{outcome(:accepted(place))}: {sentence.samoan}")
 }
 
@@ -50,8 +56,17 @@ pub fn App.remove(edit self) { @move_selected(:waiting) }
 
 fn App.move_selected(edit self, status: Status) {
   sentence = @selected_sentence() else return
+  @history.push(Move { sentence, status_before: @course.status(sentence) })
   @course.set_status(sentence, status)
   @note_change("{outcome(status)}: {sentence.samoan}")
+}
+
+pub fn App.can_undo(self) -> Bool { not @history.is_empty() }
+
+pub fn App.undo(edit self) {
+  move = @history.pop() else return
+  @course.set_status(move.sentence, move.status_before)
+  @note_change("Undone: {move.sentence.samoan}")
 }
 
 fn App.note_change(edit self, notice: Str) {

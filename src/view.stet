@@ -36,6 +36,7 @@ fn handle_keys(edit app: App) {
     if is_decided and ui.is_pressed(:char('x'), help: "remove") { app.remove() }
   }
 
+  if app.can_undo() and ui.is_pressed(:char('u'), help: "undo") { app.undo() }
   if ui.is_pressed(:char('q'), help: "quit") { ui.quit() }
 }
 

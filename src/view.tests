@@ -1,5 +1,6 @@
 // A Session runs the view with no terminal.
-import ./samples { course_of, said }
+import ./course { Course }
+import ./samples { Drawn, course_of, said, vocabulary }
 
 const down = "\x1b[B"
 
@@ -74,4 +75,61 @@ test "the screen and the report number the lessons alike" {
   var app = App.new(course_of(["a", "e", "i", "sau tama", "o", "u", "fa", "ga", "la", "mo"], []))
   screen = press(edit app, "2")
   expect screen.count("Lesson 1") == 8 and screen.contains("Lesson 2      mo")
+}
+
+test "undo puts a removed sentence back in its place, even a flagged one" {
+  var app = begun_app()
+  expect press(edit app, "2xxu").contains("Undone: sau le tama")
+  expect app.course.order.flagged_count() == 2
+  expect not press(edit app, "uu").contains("flagged")
+  expect app.course == begun_app().course
+}
+
+table Keystroke | keys: Str {
+  accept_offer  | "1a"
+  remove_first  | "2x"
+  accept        | "a"
+  reject        | "r"
+  save          | "s"
+  remove        | "x"
+  undo          | "u"
+  next          | "\x1b[B"
+  lessons       | "2"
+  waiting       | "3"
+  respectful    | "4"
+  rejected      | "5"
+  words         | "6"
+}
+
+// Reads the printed lessons as a learner would, with none of the program's idea of a word.
+fn read_as_learner(course: Course) {
+  (lessons, _) = report.lessons(course).cut_text("Respectful speech")
+  lines = lessons.lines()
+  var known = Set<Text>()
+  known.add("le")
+  for at, line in lines {
+    if not line.starts_with("    (") { continue }
+    samoan = lines[at - 1]
+    known_before = known.size
+    for word in samoan.split(' ') { known.add(word) }
+    expect known.size <= known_before + 1
+    expect not course.piles.has(said(samoan))
+  }
+}
+
+test "no keys break the printed lessons, and all of them can be undone" (
+  drawn: List<Drawn>,
+  keystrokes: List<Keystroke>,
+) {
+  contributed =
+    drawn.map(one => one.sentence()) + [said("le tama"), said("sau tama"), said("sau ava")]
+  start = Course.new(vocabulary("le"), contributed)
+  var app = App.new(start)
+  for keystroke in keystrokes {
+    _ = press(edit app, keystroke.keys)
+    read_as_learner(app.course)
+  }
+
+  while app.can_undo() { app.undo() }
+  expect app.course == start
 }
