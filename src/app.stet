@@ -11,6 +11,7 @@ pub type App {
   pub readonly tab: Tab = :queue,
   pub readonly rows: List<Row> = [],
   pub selected: Size = 0,
+  pub is_showing_help: Bool = false,
   pub readonly notice: Text = "",
   // Counts the changes to the course, so that main knows when to save.
   pub readonly revision: Size = 0,
@@ -27,6 +28,19 @@ pub fn App.open(edit self, tab: Tab) {
   @tab = tab
   @rows = listing.rows(@course, tab)
   @selected = 0
+}
+
+// Goes round to the first flag after the last.
+pub fn App.select_next_flag(edit self) {
+  from = if @tab is :lessons { @selected + 1 } else { 0 }
+  @open(:lessons)
+  for offset in 0..@rows.size {
+    at = (from + offset) % @rows.size
+    if @rows[at] is :flagged(_) {
+      @selected = at
+      return
+    }
+  }
 }
 
 pub fn App.selected_sentence(self) -> Sentence? { (try @rows.get(@selected)).sentence() }

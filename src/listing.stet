@@ -7,8 +7,11 @@ import ./sentence { Sentence }
 import ./shortage { Shortage }
 import ./spelling { Word }
 
+const empty_queue = "No waiting sentence has just one unfamiliar word. "
+  + "Press 3 to look for practice sentences, or 6 for the words that need more examples."
+
 pub table Tab | key: Char | title: Str     | if_empty: Str {
-  queue       | '1'       | "Queue"        | "No waiting sentence has just one unfamiliar word."
+  queue       | '1'       | "Queue"        | empty_queue
   lessons     | '2'       | "Lessons"      | "No sentence has been accepted yet."
   waiting     | '3'       | "Waiting"      | "No sentence is waiting."
   respectful  | '4'       | "Respectful"   | "Nothing has been saved for respectful speech."

@@ -10,6 +10,22 @@ import ./sentence { Sentence }
 import ./shortage { examples_wanted }
 import ./spelling { Word }
 
+const help = """
+  1-6  Change tab         ↑ ↓  Choose a sentence
+
+  a    Accept it, if it has at most one new word
+  r    Reject it
+  s    Save it for the unit on respectful speech
+  x    Remove it from this tab, so that it waits again
+  f    Go to the next flagged sentence
+  u    Undo the last decision
+  q    Quit
+
+  A sentence is flagged when it's left with two or more new words. The queue then offers any repairs first.
+
+  Each decision is saved at once. The results are in lessons.txt and words-needed.txt, in the course's folder.
+  """
+
 // This runs again after every key, so it changes the state only inside a handler.
 pub fn show(edit app: App) {
   show_progress(app.course.order)
@@ -21,6 +37,18 @@ pub fn show(edit app: App) {
   })
 
   handle_keys(edit app)
+  if app.is_showing_help { show_help(edit app) }
+}
+
+fn show_help(edit app: App) {
+  ui.dialog("help", "Help", width: :fixed(64), () => {
+    ui.text(help)
+    if ui.is_pressed(:escape, help: "close")
+        or ui.is_pressed(:char('?'))
+        or ui.is_pressed(:char('q')) {
+      app.is_showing_help = false
+    }
+  })
 }
 
 fn handle_keys(edit app: App) {
@@ -36,7 +64,10 @@ fn handle_keys(edit app: App) {
     if is_decided and ui.is_pressed(:char('x'), help: "remove") { app.remove() }
   }
 
+  has_flags = app.course.order.flagged_count() > 0
+  if has_flags and ui.is_pressed(:char('f'), help: "next flag") { app.select_next_flag() }
   if app.can_undo() and ui.is_pressed(:char('u'), help: "undo") { app.undo() }
+  if ui.is_pressed(:char('?'), help: "help") { app.is_showing_help = true }
   if ui.is_pressed(:char('q'), help: "quit") { ui.quit() }
 }
 

@@ -94,6 +94,7 @@ table Keystroke | keys: Str {
   remove        | "x"
   undo          | "u"
   next          | "\x1b[B"
+  next_flag     | "f"
   lessons       | "2"
   waiting       | "3"
   respectful    | "4"
@@ -132,4 +133,25 @@ test "no keys break the printed lessons, and all of them can be undone" (
 
   while app.can_undo() { app.undo() }
   expect app.course == start
+}
+
+test "f goes round the flagged sentences" {
+  var app = begun_app()
+  expect press(edit app, "2x1f").contains("Lessons: 1 of 3")
+  expect press(edit app, "f").contains("Lessons: 3 of 3")
+  screen = press(edit app, "f")
+  expect screen.contains("Lessons: 1 of 3") and screen.contains("q quit")
+}
+
+test "nothing is decided while the help is open" {
+  var app = fresh_app()
+  expect press(edit app, "?a").contains("words-needed.txt") and app.revision == 0
+  expect press(edit app, "?a").contains("Accepted")
+}
+
+test "every tab can be drawn on a tiny terminal" {
+  var app = begun_app(), session = ui.Session.new((each(1, 20), each(1, 6)))
+  session.send_keys("2x{each(Tab.all).key}{down}q")
+  _ = session.render((edit provider) => with ui.View = edit provider { show(edit app) })
+  expect session.has_quit()
 }
