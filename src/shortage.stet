@@ -34,14 +34,20 @@ fn distinct_examples(course: Course) -> List<Sentence> {
   Map.of(candidates, sentence => (sentence.words, sentence)).values()
 }
 
+// A sentence is looked at again only when one of its words is learned, since this runs at each key.
 fn reachable_words(starting: Set<Word>, sentences: [Sentence]) -> Set<Word> {
-  var known = starting
-  loop {
-    size_before = known.size
-    for sentence in sentences {
-      if sentence.words.filter(word => not known.has(word)) is [word] { known.add(word) }
-    }
-
-    if known.size == size_before { return known }
+  var used_in = Map<Word, List<Size>>(), to_check = List<Size>()
+  for at, sentence in sentences {
+    to_check.push(at)
+    for word in sentence.words { used_in.get_or_insert(word, []).push(at) }
   }
+
+  var known = starting
+  while to_check.pop() is some(at) {
+    [word] = sentences[at].words.filter(other => not known.has(other)) else continue
+    known.add(word)
+    to_check.extend(used_in.get(word) else panic("every word was indexed"))
+  }
+
+  known
 }

@@ -1,6 +1,5 @@
-// Types into the built program, PROGRAM, on a terminal of its own, and checks what it draws.
-//
-// Keep this to starting, a key or two and quitting. Test whole screens with a ui.Session.
+// Builds a course of a thousand sentences with the built program, PROGRAM, on a terminal of its
+// own. Each sentence relies on the one before it, so removing the first flags all the others.
 import exec
 import io
 import net
@@ -8,15 +7,36 @@ import settings
 import tasks
 import extra/tui
 
+const sentence_count = 1000
+const syllables = ["ta", "tā", "ʻa", "le", "lē", "mo", "fi", "su", "gā", "ʻo"]
+
+fn word(number: Size) -> Text {
+  digits = number.zero_pad(4)
+  digits.bytes.map(digit => syllables[digit - '0']).join("")
+}
+
+fn write_course() {
+  var sheet = "samoan,translation\n"
+  for number in reverse 1..=sentence_count {
+    sheet.add("'O le {word(number - 1)} ma le {word(number)}.,Sentence {number}.\n")
+  }
+
+  io.make_folders("course")
+  io.save("course/sentences.csv", sheet)
+  io.save("course/starting-words.txt", "ʻo le ma {word(0)}")
+}
+
 // Plays the program's output on `screen`, which is a terminal emulator, until that shows `text`.
 fn wait_for(terminal: net.Conn, edit screen: tui.Pane, text: Str) {
   while not screen.frame(0).text().contains(text) {
-    output = tasks.limit_waits(10s, () => terminal.next()) catch _ { none }
+    output = tasks.limit_waits(30s, () => terminal.next()) catch _ { none }
     _ = screen.push(output else panic("it didn't show {text}, but {screen.frame(0).text()}"))
   }
 }
 
-fn main() {
+// Starts the program, types each group of keys and waits for the text that it should show, and
+// quits.
+fn review(steps: [(Text, Text)]) {
   program = settings.program("PROGRAM") else panic("PROGRAM isn't set")
   options = exec.Start {
     input: :terminal,
@@ -26,18 +46,35 @@ fn main() {
     input_permit: exec.any_input(),
   }
 
-  io.make_folders("course")
-  io.save("course/starting-words.txt", "'o le")
-  io.save("course/sentences.csv", "samoan,translation\n'O le tamā.,The father.\n")
   :started(child) = exec.start("{program} course", options) else panic("it didn't start")
   terminal = Exec.stream(child, :input) else panic("it has no terminal")
   var screen = tui.Pane.new(80, 24, 0)
-  wait_for(terminal, edit screen, "New word    tamā")
-  terminal.add("a".bytes)
-  wait_for(terminal, edit screen, "Accepted: ʻO le tamā.")
+  wait_for(terminal, edit screen, "One New Word Each")
+  for (keys, expected) in steps {
+    terminal.add(keys.bytes)
+    wait_for(terminal, edit screen, expected)
+  }
+
   terminal.add("q".bytes)
 
   // Read to the end, since it can't end while the terminal's buffer is full.
-  while tasks.limit_waits(10s, () => terminal.next()) is not none {}
+  while tasks.limit_waits(30s, () => terminal.next()) is not none {}
   if not exec.wait_for_end(child) is :exited(0) { panic("it didn't end cleanly") }
+}
+
+fn check_words_taught(expected: Size) {
+  taught = io.read_text("course/lessons.txt").count("New: ")
+  if taught != expected {
+    panic("the lessons teach {taught} words, and not {expected}")
+  }
+}
+
+fn main() {
+  write_course()
+  review(List.filled_by(sentence_count, at => (Text("a"), "Accepted: ʻO le {word(at)} ma")))
+  check_words_taught(sentence_count)
+  review([("2x", "999 flagged")])
+  check_words_taught(0)
+  review([("a", "1,000 words in 125 lessons")])
+  check_words_taught(sentence_count)
 }
