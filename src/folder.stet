@@ -39,12 +39,21 @@ fn read_course(folder: Path) -> Course {
 
   starting = Set.of(spelling.words(io.read_text("{folder}/{starting_file}")))
   saved = io.read("{folder}/{decisions_file}") catch io.Error { reason: :missing, .. } {
-    return Course.new(starting, contributed)
+    fresh = Course.new(starting, contributed)
+    refuse_other_lessons(folder, fresh)
+    return fresh
   }
 
   decisions.decode(saved, starting, contributed) catch e {
     fail Failure { message: "{decisions_file}: {e.message}" }
   }
+}
+
+// Lessons with no decisions behind them are someone's own, or the last copy of a course.
+fn refuse_other_lessons(folder: Path, fresh: Course) {
+  found = io.read("{folder}/{lessons_file}") catch io.Error { reason: :missing, .. } { return }
+  if found.is_empty() or found == report.lessons(fresh).bytes { return }
+  fail Failure { message: "there's no {decisions_file}, so move {lessons_file} away to start anew" }
 }
 
 pub fn save(folder: Path, course: Course) {

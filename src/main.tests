@@ -159,3 +159,12 @@ test "damaged decisions are left alone" with scenarios {
     expect file("decisions.json") == "shopping list"
   })
 }
+
+test "a new course doesn't overwrite lessons that are already there" with scenarios {
+  with_course(() => {
+    write_file("course/lessons.txt", "our first draft")
+    expect run_command("course")
+      == refusal("there's no decisions.json, so move lessons.txt away to start anew")
+    expect file("lessons.txt") == "our first draft"
+  })
+}
