@@ -94,8 +94,11 @@ pub fn Order.flagged_count(self) -> Size { @steps.count(step => step.is_flagged(
 
 // Returns the steps that learners see.
 pub fn Order.taught(self) -> List<Step> {
-  // No sentence is left out unless it's flagged.
-  claim every step in @steps { step.is_flagged() or result.has(step) }
+  // These are just the accepted sentences with at most one new word, and the rest are flagged.
+  claim every step in result { @steps.has(step) }
+  claim every step in @steps {
+    result.has(step) == (step.new_words.size <= 1) and result.has(step) != step.is_flagged()
+  }
 
   // Of any two words in a sentence, a learner started with one, or has read it in an earlier one.
   claim every place, step in result {
