@@ -18,3 +18,21 @@
 4. Every sentence that the queue offers me has exactly one unfamiliar word.
 5. A sentence that I rejected, or saved for respectful speech, is never in the ordinary lessons.
 6. My decisions aren't lost, and if they can't be saved I'm told.
+
+## Other rules
+- An offer scores two points for each word that it unlocks, and one for each neglected word in it. A
+  tie goes to the sentence with fewer different words, and then to the earlier row.
+- A word unlocks another if that can't be taught now, but could be straight after it.
+- A familiar word is neglected if none of the last eight sentences in the lessons has it.
+- A repair goes just ahead of the first flagged sentence that it helps. Anything else goes at the
+  end. To move a sentence later, remove it and accept it again.
+- Capitals don't distinguish words. A hyphen separates them, names are words, and numerals aren't.
+- An example is usable if it's accepted or waiting, and some order reaches it one new word at a time.
+  The same words in the same order count once. Starting words need no examples.
+- A sentence is its Samoan and its translation together. Repeated rows count once. An edited row is a
+  new sentence, and a decided one stays in the course even if its row is deleted.
+- Taking a word out of the starting vocabulary flags the sentences that now break the order.
+- A bad row or a damaged decisions.json stops the program from starting. So do lessons with no
+  decisions.json, and another copy of the program that has the course open.
+- A failed save is shown and retried. If it still fails at the end, the decisions are printed.
+- Undo goes back as far as the start of this run.
