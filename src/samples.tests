@@ -1,4 +1,5 @@
 // Short ways for tests to make sentences and courses.
+import random
 import ./course { Course }
 import ./sentence { Sentence }
 import ./spelling { Word }
@@ -40,3 +41,33 @@ pub fn Drawn.words(self) -> List<DrawnWord> {
 }
 
 pub fn Drawn.sentence(self) -> Sentence { said(@words().map(word => word.spelling).join(" ")) }
+
+// A course that's partway done, with sentences of every status. It can have enough sentences and
+// words for some to be neglected, which generated lists seldom do.
+pub fn random_course(seed: u64) -> Course {
+  var rng = random.new(seed)
+  spellings = spelling.words("le tama tamā ava ʻava āvā sau saʻu a e i o u ā ē ī ō ū ʻa ʻe ʻi ʻo")
+  words = spellings.first_items(3 + rng.below(spellings.size - 2))
+  var contributed = List<Sentence>()
+  for _ in 0..rng.below(60) {
+    drawn = List.filled_by(1 + rng.below(4), _ => words[rng.below(words.size)])
+    contributed.push(said(drawn.join(" ") + if rng.below(2) == 0 { "." } else { "!" }))
+  }
+
+  var made = Course.new(Set.of(words.first_items(rng.below(3))), contributed)
+  for sentence in made.sentences.keys() {
+    match rng.below(10) {
+      0 => made.set_status(sentence, :set_aside(:rejected))
+      1 => made.set_status(sentence, :set_aside(:respectful))
+      2..=5 => made.set_status(sentence, :accepted(rng.below(made.order.steps.size + 1)))
+      else => {}
+    }
+  }
+
+  made
+}
+
+// Reads the words of a random course's sentence, with none of the program's idea of a word.
+pub fn as_written(sentence: Sentence) -> List<Word> {
+  sentence.samoan.trim_suffix(".").trim_suffix("!").split(' ').map(word => Text(word))
+}

@@ -2,11 +2,13 @@
 import unicode
 import ./spelling { Word }
 
-// `words` has each of the sentence's words once.
+// `words` has each of the sentence's words once. `wording` has them as they're written, with any
+// repeats, and a space between them.
 pub type Sentence {
   pub readonly samoan: Text,
   pub readonly translation: Text,
   pub readonly words: List<Word>,
+  pub readonly wording: Text,
 }
   claim every i in 0..@words.size {
     every j in 0..i { @words[i] != @words[j] }
@@ -19,13 +21,19 @@ pub table Fault  | message: Str {
 
 pub fn Sentence.new(samoan: Str, translation: Str) -> Sentence {
   standard = spelling.standardize(samoan)
+  written = spelling.words(standard)
   var words = List<Word>()
-  for word in spelling.words(standard) { words.push_unique(word) }
+  for word in written { words.push_unique(word) }
   if words.is_empty() { fail Fault.no_words }
 
   meaning = on_one_line(translation)
   if meaning.is_empty() { fail Fault.no_translation }
-  Sentence { samoan: on_one_line(standard), translation: meaning, words }
+  Sentence {
+    samoan: on_one_line(standard),
+    translation: meaning,
+    words,
+    wording: written.join(" "),
+  }
 }
 
 // A spreadsheet's cell may hold line breaks, or codes that a terminal would obey.
