@@ -12,7 +12,9 @@ const zero_width_space: Char = '\u{200b}'
 fn standard_char(char: Char) -> Char {
   match char {
     '\'' | '‘' | '’' | '‛' | '`' | '´' | '′' | '＇' | 'ʼ' | 'ʽ' | 'ʾ' | 'ʿ' => glottal_stop
-    '¯' | 'ˉ' => length_mark
+    '\u{2035}' | '\u{ff40}' | '❛' | '❜' | '΄' | '᾽' | '᾿' | '῾' | '՚' | '\u{5f3}' => glottal_stop
+    'ꞌ' | 'Ꞌ' | 'ʹ' | 'ˈ' | 'ˊ' | '\u{2cb}' => glottal_stop
+    '¯' | 'ˉ' | '‾' | '￣' | '﹉'..='﹌' => length_mark
     _ if char == zero_width_space => ' '
     else => char
   }

@@ -13,6 +13,23 @@ test "a length mark is the same however it's typed" {
   expect words(each("tamā", "tama\u{304}", "tama¯", "tamaˉ", "TAMĀ", "TAMA\u{304}")) == ["tamā"]
 }
 
+test "a rarer look-alike of a mark is neither dropped nor taken for another letter" {
+  for mark in "\u{2035}\u{ff40}❛❜΄᾽᾿῾՚\u{5f3}ꞌꞋʹˈˊ\u{02cb}".chars {
+    expect words("{mark}ava sa{mark}u") == ["ʻava", "saʻu"]
+  }
+
+  for mark in "‾￣".chars { expect words("tama{mark} ta{mark}ma") == ["tamā", "tāma"] }
+}
+
+// The cases come from Unicode's tables, so this finds marks that the program's list lacks.
+test "whatever Unicode calls another form of a mark distinguishes words" {
+  marks = ["'", "`", "′", "\u{2035}", "\u{301}", "\u{304}", "\u{305}", "\u{313}", "\u{314}"]
+  for code in 0..=0xffff {
+    char = Char.of(u32(code)) else continue
+    if marks.has(unicode.nfkd("{char}").trim()) { expect words("tama{char}") != ["tama"] }
+  }
+}
+
 test "other accents are kept, even with no composed form" {
   expect words("tamâ tama\u{305}") == ["tamâ", "tama\u{305}"]
 }
