@@ -1,4 +1,4 @@
-import ./samples { Drawn, course_of, said, vocabulary }
+import ./samples { Drawn, as_written, course_of, random_course, said, vocabulary }
 
 fn offered(course: Course) -> List<Text> { offers(course).map(offer => offer.sentence.samoan) }
 
@@ -75,5 +75,76 @@ test "no sentence that fits is passed over, and accepting an offer flags nothing
     taught = Set.of(after.order.taught().map(step => step.sentence))
     expect taught.has(offer.sentence)
     expect course.order.taught().all(step => taught.has(step.sentence))
+  }
+}
+
+// What a learner knows after these sentences, having skipped each with two unknown words.
+fn known_after(starting: Set<Word>, sentences: [Sentence]) -> Set<Word> {
+  var known = starting
+  for sentence in sentences {
+    if unknown(sentence, known) is [word] { known.add(word) }
+  }
+
+  known
+}
+
+fn unknown(sentence: Sentence, known: Set<Word>) -> List<Word> {
+  Set.of(as_written(sentence)).difference(known).keys()
+}
+
+fn teachable(sentences: [Sentence], known: Set<Word>) -> Set<Word> {
+  var found = Set<Word>()
+  for sentence in sentences {
+    if unknown(sentence, known) is [word] { found.add(word) }
+  }
+
+  found
+}
+
+// Follows NOTES.md in the slowest way. Of the course, it reads only the texts and the decisions.
+fn offers_by_model(course: Course) -> List<Offer> {
+  accepted = course.order.sentences()
+  waiting =
+    course.sentences.keys().filter(one => not accepted.has(one) and not course.piles.has(one))
+  var first = List<Offer>(), taught = List<Sentence>()
+  for place, one in accepted {
+    known_there = known_after(course.order.starting, accepted[..place])
+    missing = unknown(one, known_there)
+    if missing.size <= 1 {
+      taught.push(one)
+      continue
+    }
+
+    for sentence in waiting {
+      [word] = unknown(sentence, known_there) else continue
+      if missing.has(word) and first.all(offer => offer.sentence != sentence) {
+        first.push(Offer { sentence, place, word, repairs: one })
+      }
+    }
+  }
+
+  known = known_after(course.order.starting, accepted)
+  recent = taught.last_items(8).flat_map(one => as_written(one))
+  var rest = List<(Offer, (Int, Int, Int))>()
+  for row, sentence in waiting {
+    [word] = unknown(sentence, known) else continue
+    if first.any(offer => offer.sentence == sentence) { continue }
+    afterward = teachable(waiting, known_after(known, [sentence]))
+    unlocks = afterward.difference(teachable(waiting, known)).keys()
+    words = Set.of(as_written(sentence)).keys()
+    revisits = words.filter(one => taught.size >= 8 and known.has(one) and not recent.has(one))
+    offer = Offer { sentence, place: accepted.size, word, unlocks, revisits }
+    rest.push((offer, (-2 * unlocks.size - revisits.size, words.size, row)))
+  }
+
+  first + rest.sorted_by(((_, rank)) => rank).map(((offer, _)) => offer)
+}
+
+test "the repairs, the other offers and their ranking match a plain model" (seed: u64) {
+  var course = random_course(seed)
+  for _ in 0..4 {
+    queue = offers(course)
+    expect queue == offers_by_model(course)
+    if queue.last() is some(offer) { course.accept(offer.sentence, offer.place) }
   }
 }
