@@ -17,6 +17,13 @@ pub type Course {
   // A sentence that's rejected, or saved for respectful speech, is never in the lessons.
   claim every step in @order.steps { not @piles.has(step.sentence) }
 
+  // No sentence is accepted twice.
+  claim @order.steps.all_distinct(step => step.sentence)
+
+  // Every decided sentence is in `sentences`, which is what the piles are listed and saved from.
+  claim every step in @order.steps { @sentences.has(step.sentence) }
+  claim every sentence, _ in @piles { @sentences.has(sentence) }
+
 pub type Refusal = already_accepted | too_many_new(List<Word>)
 
 pub fn Course.new(starting: Set<Word>, contributed: [Sentence]) -> Course {
@@ -31,6 +38,10 @@ pub fn Course.resume(
   piles: Map<Sentence, Pile>,
 ) -> Course {
   require every sentence in accepted { not piles.has(sentence) }
+  proved require accepted.all_distinct(sentence => sentence)
+  claim result.order.starting == starting and result.order.sentences() == accepted
+  claim result.piles == piles
+  claim every sentence in contributed { result.sentences.has(sentence) }
 
   sentences = Set.of(contributed + accepted + piles.keys())
   Course { sentences, order: Order.new(starting, accepted), piles }
@@ -41,24 +52,44 @@ pub fn Course.status(self, sentence: Sentence) -> Status {
   if @piles.get(sentence) is some(pile) { :set_aside(pile) } else { :waiting }
 }
 
+pub spec fn Course.is_waiting(self, sentence: Sentence) -> Bool {
+  @sentences.has(sentence)
+    and not @piles.has(sentence)
+    and every step in @order.steps { step.sentence != sentence }
+}
+
 pub fn Course.waiting(self) -> List<Sentence> {
-  claim every sentence in result { not @piles.has(sentence) }
+  claim every sentence: Sentence { result.has(sentence) == @is_waiting(sentence) }
+  claim result.all_distinct(sentence => sentence)
 
   accepted = Set.of(@order.sentences())
   @sentences.keys().filter(sentence => not accepted.has(sentence) and not @piles.has(sentence))
 }
 
 pub fn Course.pile(self, pile: Pile) -> List<Sentence> {
+  claim every sentence: Sentence { result.has(sentence) == (@piles.get(sentence) == pile) }
+
   @sentences.keys().filter(sentence => @piles.get(sentence) == pile)
 }
 
 // Puts the sentence in the lessons, ahead of the one that's now at `place`.
 pub fn Course.accept(edit self, sentence: Sentence, place: Size) {
-  require place <= @order.steps.size
+  require @sentences.has(sentence), place <= @order.steps.size
   claim succeeds
     == ((old @order).place_of(sentence) is none
       and (old @order).unfamiliar_words(sentence, place).size <= 1)
   claim if succeeds { @order.steps[place].sentence == sentence } else { identical(self, old self) }
+
+  // Nothing else that was decided changes.
+  spec before = (old @order).sentences()
+  claim if succeeds {
+    @order.sentences() == before[..place] + [sentence] + before[place..]
+  }
+
+  claim @order.starting == old @order.starting and identical(@sentences, old @sentences)
+  claim every other: Sentence {
+    other == sentence or @piles.get(other) == (old @piles).get(other)
+  }
 
   if @order.place_of(sentence) is not none { fail Refusal.already_accepted }
   new_words = @order.unfamiliar_words(sentence, place)
@@ -69,6 +100,8 @@ pub fn Course.accept(edit self, sentence: Sentence, place: Size) {
 // Moves a sentence from wherever it is, and works out every flag again. Unlike `accept`, this can
 // put a sentence where it's flagged, as undoing its removal has to.
 pub fn Course.set_status(edit self, sentence: Sentence, status: Status) {
+  require @sentences.has(sentence)
+
   // The other accepted sentences stay, in the same order, with the same starting vocabulary.
   spec others = (old @order).sentences().filter(other => other != sentence)
   claim @order.sentences()
@@ -78,7 +111,7 @@ pub fn Course.set_status(edit self, sentence: Sentence, status: Status) {
       others
     }
 
-  claim @order.starting == old @order.starting
+  claim @order.starting == old @order.starting and identical(@sentences, old @sentences)
   claim if status is :set_aside(pile) {
     @piles.get(sentence) == pile
   } else {

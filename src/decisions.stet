@@ -33,19 +33,28 @@ pub fn decode(saved: [u8], starting: Set<Word>, contributed: [Sentence]) -> Cour
   respectful = from_saved(decisions.respectful)
   rejected = from_saved(decisions.rejected)
 
-  var decided = Set<Sentence>()
-  for one in accepted + respectful + rejected {
-    if decided.has(one) {
-      fail Unreadable { message: "\"{one.samoan}\" is listed twice" }
-    }
-
-    decided.add(one)
-  }
+  refuse_repeats(accepted + respectful + rejected)
 
   var piles = Map<Sentence, Pile>()
   for one in respectful { piles[one] = :respectful }
   for one in rejected { piles[one] = :rejected }
   Course.resume(starting, contributed, accepted, piles)
+}
+
+fn refuse_repeats(sentences: [Sentence]) {
+  claim succeeds == sentences.all_distinct(one => one)
+
+  var seen = Set<Sentence>()
+  for at, one in sentences {
+    invariant every other: Sentence { seen.has(other) == sentences[..at].has(other) }
+    invariant sentences[..at].all_distinct(other => other)
+
+    if seen.has(one) {
+      fail Unreadable { message: "\"{one.samoan}\" is listed twice" }
+    }
+
+    seen.add(one)
+  }
 }
 
 fn to_saved(sentences: [Sentence]) -> List<SavedSentence> {

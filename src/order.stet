@@ -87,6 +87,12 @@ pub fn Order.unfamiliar_words(self, sentence: Sentence, place: Size) -> List<Wor
 pub fn Order.sentences(self) -> List<Sentence> { @steps.map(step => step.sentence) }
 
 pub fn Order.place_of(self, sentence: Sentence) -> Size? {
+  claim if result is some(place) {
+    place < @steps.size and @steps[place].sentence == sentence
+  } else {
+    every step in @steps { step.sentence != sentence }
+  }
+
   @steps.find_where(step => step.sentence == sentence)
 }
 
@@ -99,6 +105,9 @@ pub fn Order.taught(self) -> List<Step> {
   claim every step in @steps {
     result.has(step) == (step.new_words.size <= 1) and result.has(step) != step.is_flagged()
   }
+
+  // They keep their order, and none is repeated.
+  claim result == @steps.filter(step => step.new_words.size <= 1)
 
   // Of any two words in a sentence, a learner started with one, or has read it in an earlier one.
   claim every place, step in result {
