@@ -80,6 +80,7 @@ pub fn Order.unfamiliar_words(self, sentence: Sentence, place: Size) -> List<Wor
   }
 
   claim has_no_repeats(result)
+  claim result.size == sentence.words.count(word => not is_met(@starting, @steps, place, word))
 
   sentence.words.filter(word => not @is_familiar(word, place))
 }

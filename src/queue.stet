@@ -1,6 +1,6 @@
 // Chooses the sentences to offer next, and ranks them.
 import ./course { Course }
-import ./order { Order }
+import ./order { Order, is_met }
 import ./sentence { Sentence }
 import ./spelling { Word }
 
@@ -32,10 +32,68 @@ spec fn adds_just_its_word(order: Order, offer: Offer) -> Bool {
   }
 }
 
+// Whether the sentence has exactly one word that a learner hasn't met before `place`.
+spec fn fits(order: Order, sentence: Sentence, place: Int) -> Bool {
+  sentence.words.count(word => not is_met(order.starting, order.steps, place, word)) == 1
+}
+
+// Whether the step at `place` is flagged, and the sentence could go ahead of it to supply a word.
+spec fn helps(order: Order, sentence: Sentence, place: Int) -> Bool {
+  0 <= place < order.steps.size
+    and order.steps[place].new_words.size > 1
+    and fits(order, sentence, place)
+    and any missing in order.steps[place].new_words { sentence.words.has(missing) }
+}
+
+spec fn is_offered_by(offers: [Offer], sentence: Sentence, place: Int) -> Bool {
+  any offer in offers { offer.sentence == sentence and offer.place <= place }
+}
+
+// Earlier places come first, and at one place, higher scores.
+spec fn is_ranked(offers: [Offer]) -> Bool {
+  every i, later in offers {
+    every j in 0..i {
+      offers[j].place < later.place
+        or (offers[j].place == later.place and points(offers[j]) >= points(later))
+    }
+  }
+}
+
+spec fn points(offer: Offer) -> Int { 2 * offer.unlocks.size + offer.revisits.size }
+
 // Returns the repairs, and then the other offers, best first.
 pub fn offers(course: Course) -> List<Offer> {
   claim every offer in result { adds_just_its_word(course.order, offer) }
-  claim every offer in result { not course.piles.has(offer.sentence) }
+  claim every offer in result { course.is_waiting(offer.sentence) }
+  claim result.all_distinct(offer => offer.sentence)
+
+  // A repair helps the sentence that it goes ahead of, and any other offer goes at the end.
+  spec end = course.order.steps.size
+  claim every offer in result {
+    if offer.repairs is none {
+      offer.place == end
+    } else {
+      helps(course.order, offer.sentence, offer.place)
+    }
+  }
+
+  // No sentence that fits at the end is passed over.
+  claim every sentence: Sentence {
+    if course.is_waiting(sentence) and fits(course.order, sentence, end) {
+      any offer in result { offer.sentence == sentence }
+    }
+  }
+
+  // Every repair is offered, no later than the first flagged sentence that it helps.
+  claim every sentence: Sentence {
+    every place in 0..end {
+      if course.is_waiting(sentence) and helps(course.order, sentence, place) {
+        is_offered_by(result, sentence, place)
+      }
+    }
+  }
+
+  claim is_ranked(result)
 
   waiting = course.waiting()
   first = repairs(course.order, waiting)
@@ -50,10 +108,42 @@ fn repairs(order: Order, waiting: [Sentence]) -> List<Offer> {
     adds_just_its_word(order, offer) and waiting.has(offer.sentence)
   }
 
+  claim every offer in result {
+    offer.repairs is not none and helps(order, offer.sentence, offer.place)
+  }
+
+  claim result.all_distinct(offer => offer.sentence)
+  claim is_ranked(result)
+  claim every sentence in waiting {
+    every place in 0..order.steps.size {
+      if helps(order, sentence, place) { is_offered_by(result, sentence, place) }
+    }
+  }
+
   var found = List<Offer>(), offered = Set<Sentence>()
   for place, step in order.steps {
+    invariant every offer in found { offered.has(offer.sentence) and offer.place < place }
+    invariant every one in offered { is_offered_by(found, one, place) }
+    invariant every one in waiting {
+      every earlier in 0..place {
+        if helps(order, one, earlier) { is_offered_by(found, one, earlier) }
+      }
+    }
+
     if not step.is_flagged() { continue }
-    for sentence in waiting {
+    for at, sentence in waiting {
+      invariant every offer in found { offered.has(offer.sentence) and offer.place <= place }
+      invariant every one in offered { is_offered_by(found, one, place) }
+      invariant every one in waiting {
+        every earlier in 0..place {
+          if helps(order, one, earlier) { is_offered_by(found, one, earlier) }
+        }
+      }
+
+      invariant every one in waiting[..at] {
+        if helps(order, one, place) { offered.has(one) }
+      }
+
       if not step.new_words.any(missing => sentence.words.has(missing)) { continue }
       [word] = order.unfamiliar_words(sentence, place) else continue
       if offered.has(sentence) { continue }
@@ -69,6 +159,18 @@ fn repairs(order: Order, waiting: [Sentence]) -> List<Offer> {
 fn next_steps(order: Order, waiting: [Sentence]) -> List<Offer> {
   claim every offer in result {
     adds_just_its_word(order, offer) and waiting.has(offer.sentence)
+  }
+
+  claim every offer in result { offer.repairs is none and offer.place == order.steps.size }
+  claim if waiting.all_distinct(sentence => sentence) {
+    result.all_distinct(offer => offer.sentence)
+  }
+
+  claim is_ranked(result)
+  claim every sentence in waiting {
+    if fits(order, sentence, order.steps.size) {
+      any offer in result { offer.sentence == sentence }
+    }
   }
 
   end = order.steps.size
