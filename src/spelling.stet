@@ -1,4 +1,6 @@
 // Decides what counts as a word of Samoan, and when two spellings are the same word.
+part proofs/spelling
+
 import unicode
 
 // A word in its standard spelling, in lower case.
@@ -22,13 +24,29 @@ fn standard_char(char: Char) -> Char {
 
 // Writes every glottal stop and length mark in one way, and drops invisible characters.
 pub fn standardize(text: Str) -> Text {
-  var standard = ""
-  for typed in unicode.nfc(text).chars {
-    char = standard_char(typed)
-    if not unicode.is_default_ignorable(char) { standard.push_char(char) }
-  }
+  claim if is_ordinary(chars_of(text)) { chars_of(result) == chars_of(text).map(standard_char) }
 
-  unicode.nfc(standard)
+  standard = composed(text).char_list().map(standard_char)
+  visible = standard.filter(char => not unicode.is_default_ignorable(char))
+  prove if is_ordinary(chars_of(text)) { standard == chars_of(text).map(standard_char) }
+  prove if is_ordinary(chars_of(text)) { is_ordinary(standard) }
+  prove if is_ordinary(standard) { visible == standard }
+  composed(text_of(visible))
+}
+
+fn text_of(chars: [Char]) -> Text {
+  claim chars_of(result) == chars
+
+  text = Text.from_chars(chars)
+  prove text.char_list().map(char => Int(u32(char))) == chars.map(char => Int(u32(char)))
+  text
+}
+
+// Joins each letter and its accents into one character, where there is one.
+fn composed(text: Str) -> Text {
+  claim if is_ordinary(chars_of(text)) { result == text } by { ordinary_is_composed(text) }
+
+  unicode.nfc(text)
 }
 
 // Unicode classes the glottal stop as a letter.
@@ -36,19 +54,93 @@ fn is_part_of_word(char: Char) -> Bool {
   unicode.is_letter(char) or unicode.category(char).label.starts_with("M")
 }
 
-fn has_more_than_marks(part: Str) -> Bool {
-  part.chars.any(char => unicode.is_letter(char) and char != glottal_stop)
+fn has_more_than_marks(part: [Char]) -> Bool {
+  part.any(char => unicode.is_letter(char) and char != glottal_stop)
 }
 
 // Returns the words in the order that they're written, with any repeats.
 pub fn words(text: Str) -> List<Word> {
-  lower = standardize(unicode.lower(text))
-  var found = List<Word>()
-  for part in unicode.split_where(lower, char => not is_part_of_word(char)) {
-    if has_more_than_marks(part) { found.push(part) }
+  claim if is_ordinary(chars_of(text)) {
+    result.map(word => chars_of(word)) == runs_of_letters(chars_of(text).map(as_read))
   }
 
-  found
+  lower = text_of(text.char_list().map(unicode.lower_char))
+  prove chars_of(lower) == chars_of(text).map(unicode.lower_char)
+  prove if is_ordinary(chars_of(text)) {
+    every char in chars_of(text) {
+      is_ordinary_char(unicode.lower_char(char))
+        and standard_char(unicode.lower_char(char)) == as_read(char)
+    }
+  }
+
+  split(standardize(lower).char_list())
+}
+
+fn split(chars: [Char]) -> List<Word> {
+  claim if every char in chars { is_ordinary_char(char) and as_read(char) == char } {
+    result.map(word => chars_of(word)) == runs_of_letters(chars)
+  }
+
+  parts = chars.split_where(char => not is_part_of_word(char))
+  runs = parts.filter(has_more_than_marks)
+  prove if every char in chars { is_ordinary_char(char) and as_read(char) == char } {
+    runs == runs_of_letters(chars)
+  } by {
+    prove chars.map(char => not is_part_of_word(char))
+      == chars.map(char => not is_small_letter(char) and char != 'ʻ')
+    prove parts == chars.split_where(char => not is_small_letter(char) and char != 'ʻ')
+    prove every part in parts {
+      every char in part { chars.has(char) }
+    }
+
+    prove every part in parts { has_more_than_marks(part) == part.any(is_small_letter) }
+  }
+
+  runs.map(text_of)
+}
+
+// No two spellings in small letters are the same word, even if only a mark sets them apart.
+pub proof fn marks_distinguish_words(first: Str, second: Str) {
+  require is_one_word(chars_of(first)), is_one_word(chars_of(second))
+  claim words(first) == [first]
+  claim (words(first) == words(second)) == (first == second)
+
+  word_reads_as_itself(first)
+  word_reads_as_itself(second)
+}
+
+spec fn is_one_word(chars: [Char]) -> Bool {
+  chars.any(is_small_letter) and every char in chars { is_small_letter(char) or char == 'ʻ' }
+}
+
+// The rest of these terms say how a person reads Samoan, without Unicode's tables.
+spec fn chars_of(text: Str) -> List<Char> { text.chars.remaining() }
+
+spec fn is_small_letter(char: Char) -> Bool { char is 'a'..='z' | 'ā' | 'ē' | 'ī' | 'ō' | 'ū' }
+
+spec fn as_read(char: Char) -> Char {
+  match char {
+    'Ā' => 'ā'
+    'Ē' => 'ē'
+    'Ī' => 'ī'
+    'Ō' => 'ō'
+    'Ū' => 'ū'
+    '\'' | '`' => 'ʻ'
+    else => char.lower_ascii()
+  }
+}
+
+spec fn is_ordinary_char(char: Char) -> Bool {
+  Int(char) < 128 or char == 'ʻ' or is_small_letter(as_read(char))
+}
+
+spec fn is_ordinary(chars: [Char]) -> Bool {
+  every char in chars { is_ordinary_char(char) }
+}
+
+spec fn runs_of_letters(chars: [Char]) -> List<List<Char>> {
+  runs = chars.split_where(char => not is_small_letter(char) and char != 'ʻ')
+  runs.filter(run => run.any(is_small_letter))
 }
 
 // Cuts standardized text into its words and what lies between them, and drops nothing.
