@@ -1,5 +1,7 @@
 // The teaching order: which words each sentence brings in, and which sentences bring in too many.
-import ./sentence { Sentence }
+part proofs/order
+
+import ./sentence { Sentence, words_in }
 import ./spelling { Word }
 
 // A sentence at its place in the order, with those of its words that are unfamiliar there.
@@ -85,7 +87,12 @@ pub fn Order.unfamiliar_words(self, sentence: Sentence, place: Size) -> List<Wor
   sentence.words.filter(word => not @is_familiar(word, place))
 }
 
-pub fn Order.sentences(self) -> List<Sentence> { @steps.map(step => step.sentence) }
+pub fn Order.sentences(self) -> List<Sentence> {
+  claim result.size == @steps.size
+    and every place, step in @steps { result[place] == step.sentence }
+
+  @steps.map(step => step.sentence)
+}
 
 pub fn Order.place_of(self, sentence: Sentence) -> Size? {
   claim if result is some(place) {
@@ -110,20 +117,27 @@ pub fn Order.taught(self) -> List<Step> {
   // They keep their order, and none is repeated.
   claim result == @steps.filter(step => step.new_words.size <= 1)
 
-  // Of any two words in a sentence, a learner started with one, or has read it in an earlier one.
-  claim every place, step in result {
-    every a in step.sentence.words {
-      every b in step.sentence.words {
-        a == b or is_read(@starting, result, place, a) or is_read(@starting, result, place, b)
-      }
-    }
-  }
+  claim every place in 0..result.size { adds_at_most_one_word(@starting, result, place) }
 
+  proof taught_keeps_the_rule(self, @steps.size)
+  prove @steps.filter(step => not step.is_flagged()) == taught_before(@steps, @steps.size)
   @steps.filter(step => not step.is_flagged())
 }
 
-// This goes by the sentences alone, and relies on nothing that was worked out about them.
+// Of any two words in the sentence, a learner started with one, or has read it in an earlier one.
+spec fn adds_at_most_one_word(starting: Set<Word>, steps: [Step], place: Int) -> Bool {
+  require 0 <= place < steps.size
+
+  written = words_in(steps[place].sentence.samoan)
+  every a in written {
+    every b in written {
+      a == b or is_read(starting, steps, place, a) or is_read(starting, steps, place, b)
+    }
+  }
+}
+
+// This goes by the sentences' Samoan alone, and relies on nothing that was worked out about them.
 spec fn is_read(starting: Set<Word>, steps: [Step], place: Int, word: Word) -> Bool {
   starting.has(word)
-    or any earlier, step in steps { earlier < place and step.sentence.words.has(word) }
+    or any earlier, step in steps { earlier < place and words_in(step.sentence.samoan).has(word) }
 }

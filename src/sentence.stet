@@ -14,26 +14,31 @@ pub type Sentence {
     every j in 0..i { @words[i] != @words[j] }
   }
 
+  // The words are those of the text that a learner reads.
+  claim every word: Word { @words.has(word) == words_in(@samoan).has(word) }
+  claim @wording == words_in(@samoan).join(" ")
+  claim not @words.is_empty()
+
+pub spec fn words_in(samoan: Str) -> List<Word> { words_if_returned(samoan) else [] }
+
+// A proof takes this to be none if the call runs out of memory, so it needn't rule that out.
+fn words_if_returned(samoan: Str) -> List<Word>? { spelling.words(samoan) }
+
 pub table Fault  | message: Str {
   no_words       | "the sentence has no words"
   no_translation | "the sentence has no translation"
 }
 
 pub fn Sentence.new(samoan: Str, translation: Str) -> Sentence {
-  standard = spelling.standardize(samoan)
+  standard = on_one_line(spelling.standardize(samoan))
   written = spelling.words(standard)
-  var words = List<Word>()
-  for word in written { words.push_unique(word) }
+  prove written == words_in(standard)
+  words = Set.of(written).keys()
   if words.is_empty() { fail Fault.no_words }
 
   meaning = on_one_line(translation)
   if meaning.is_empty() { fail Fault.no_translation }
-  Sentence {
-    samoan: on_one_line(standard),
-    translation: meaning,
-    words,
-    wording: written.join(" "),
-  }
+  Sentence { samoan: standard, translation: meaning, words, wording: written.join(" ") }
 }
 
 // A spreadsheet's cell may hold line breaks, or codes that a terminal would obey.
