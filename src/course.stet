@@ -1,5 +1,5 @@
 // All the contributed sentences, and what the speaker has decided about each.
-import ./order { Order }
+import ./order { Order, inserting_flags_nothing, same_start_flags_nothing }
 import ./sentence { Sentence }
 import ./spelling { Word }
 
@@ -91,10 +91,19 @@ pub fn Course.accept(edit self, sentence: Sentence, place: Size) {
     other == sentence or @piles.get(other) == (old @piles).get(other)
   }
 
+  // The sentence is taught, and so is every one that was taught before.
+  claim if succeeds { not @order.steps[place].is_flagged() }
+  claim if succeeds {
+    every at, step in old @order.steps {
+      step.is_flagged() or not @order.steps[if at < place { at } else { at + 1 }].is_flagged()
+    }
+  }
+
   if @order.place_of(sentence) is not none { fail Refusal.already_accepted }
   new_words = @order.unfamiliar_words(sentence, place)
   if new_words.size > 1 { fail Refusal.too_many_new(new_words) }
   @set_status(sentence, :accepted(place))
+  proof inserting_flags_nothing(old @order, @order, sentence, place)
 }
 
 // Moves a sentence from wherever it is, and works out every flag again. Unlike `accept`, this can
@@ -122,7 +131,17 @@ pub fn Course.set_status(edit self, sentence: Sentence, status: Status) {
     other == sentence or @piles.get(other) == (old @piles).get(other)
   }
 
+  // Removing a sentence flags none ahead of it.
+  spec ahead = (old @order).place_of(sentence) else others.size
+  claim if status is not :accepted(_) {
+    every at in 0..ahead {
+      (old @order).steps[at].is_flagged() or not @order.steps[at].is_flagged()
+    }
+  }
+
   var accepted = @order.sentences().filter(other => other != sentence)
+  prove accepted.all_distinct(one => one)
+  prove accepted[..ahead] == @order.sentences()[..ahead]
   _ = @piles.swap_remove(sentence)
   match status {
     :waiting => {}
@@ -130,5 +149,7 @@ pub fn Course.set_status(edit self, sentence: Sentence, status: Status) {
     :set_aside(pile) => @piles[sentence] = pile
   }
 
+  prove accepted.all_distinct(one => one)
   @order = Order.new(@order.starting, accepted)
+  proof same_start_flags_nothing(old @order, @order, if status is :accepted(_) { 0 } else { ahead })
 }

@@ -141,3 +141,31 @@ spec fn is_read(starting: Set<Word>, steps: [Step], place: Int, word: Word) -> B
   starting.has(word)
     or any earlier, step in steps { earlier < place and words_in(step.sentence.samoan).has(word) }
 }
+
+// A change to the order flags nothing in the part that's ahead of it.
+pub proof fn same_start_flags_nothing(before: Order, after: Order, count: Int) {
+  require before.starting == after.starting
+  require 0 <= count <= before.steps.size, count <= after.steps.size
+  require before.sentences()[..count] == after.sentences()[..count]
+  claim every at in 0..count {
+    before.steps[at].is_flagged() or not after.steps[at].is_flagged()
+  }
+
+  knowing_more_flags_nothing(before, after, 0, 0, count)
+}
+
+pub proof fn inserting_flags_nothing(before: Order, after: Order, sentence: Sentence, place: Int) {
+  require before.starting == after.starting, 0 <= place <= before.steps.size
+  require after.sentences()
+    == before.sentences()[..place] + [sentence] + before.sentences()[place..]
+  claim every word in after.steps[place].new_words {
+    sentence.words.has(word) and not is_met(before.starting, before.steps, place, word)
+  }
+
+  claim every at, step in before.steps {
+    step.is_flagged() or not after.steps[if at < place { at } else { at + 1 }].is_flagged()
+  }
+
+  knowing_more_flags_nothing(before, after, 0, 0, place)
+  knowing_more_flags_nothing(before, after, place, place + 1, before.steps.size - place)
+}
