@@ -18,12 +18,14 @@ fn with_course(scene: fn()) {
   scenarios.run(main, autostart: false, files: files, scene)
 }
 
+fn screen_of(program: HostProcess) -> Text {
+  var pane = tui.Pane.new(80, 24, 0)
+  _ = pane.push(program.terminal_output().bytes)
+  pane.frame(0).text()
+}
+
 fn shows(program: HostProcess, text: Str) -> Bool {
-  becomes_true(5s, () => {
-    var pane = tui.Pane.new(80, 24, 0)
-    _ = pane.push(program.terminal_output().bytes)
-    pane.frame(0).text().contains(text)
-  })
+  becomes_true(5s, () => screen_of(program).contains(text))
 }
 
 fn open_course() -> HostProcess {
@@ -88,6 +90,22 @@ test "the reports are written at the start, and follow each decision" with scena
   })
 }
 
+test "marks in the volunteers' two files reach the lessons, however they're typed" with scenarios {
+  with_course(() => {
+    write_file("course/starting-words.txt", "\u{feff}'O, LE\r\ntama\u{304} ava")
+    write_file(
+      "course/sentences.csv",
+      "samoan,translation\n‘O le tamā.,Father.\nʻO le tama.,Boy.\n'O le ’ava.,Kava.",
+    )
+    program = open_course()
+    press(program, "aaa", "No waiting sentence")
+    quit(program)
+    expect file("lessons.txt").lines()[3..] == [
+      "ʻO le tama.", "    Boy.", "    New: tama", "", "ʻO le ʻava.", "    Kava.", "    New: ʻava",
+    ]
+  })
+}
+
 test "a decision on the screen survives a signal and a power cut" with scenarios {
   signal: unix.SignalKind = each(:term, :kill)
   with_course(() => {
@@ -129,7 +147,21 @@ test "a failed save is shown, and is tried again" with scenarios {
     press(program, "a", "NOT SAVED")
     set_disk_fault(:ok)
     expect becomes_true(5s, () => file("lessons.txt").contains("New: tama"))
+    expect becomes_true(5s, () => not screen_of(program).contains("NOT SAVED"))
     quit(program)
+  })
+}
+
+test "a failed save is tried once more, however the program is stopped" with scenarios {
+  signal: unix.SignalKind? = each(:term, :hup, none)
+  with_course(() => {
+    program = open_course()
+    set_disk_fault(:full)
+    press(program, "a", "NOT SAVED")
+    set_disk_fault(:ok)
+    if signal is some(kind) { program.signal(kind) } else { program.close_input() }
+    expect program.wait_for_exit(1s) is not none
+    expect file("decisions.json").contains("Le tama.")
   })
 }
 

@@ -39,6 +39,12 @@ test "a starting word can be neglected, and an unlock counts for more than a rev
   expect offers(course)[1].revisits == ["le"]
 }
 
+test "an unlock ties with two revisits, and the earlier row wins" {
+  tied: List<Str> = each(["le a tama", "e i sau"], ["e i sau", "le a tama"])
+  course = course_of(["a", "e", "i", "o", "u", "fa", "ga", "la", "mo"], tied + ["sau nei"])
+  expect offered(course) == tied.map(text => Text(text))
+}
+
 test "an empty course offers nothing" { expect offered(course_of([], [])).is_empty() }
 
 test "a sentence that supplies a flagged one's word is offered first, once, and ahead of it" {

@@ -1,4 +1,4 @@
-import ./samples { course_of, said }
+import ./samples { as_written, course_of, random_course, said }
 
 test "the lessons leave out flagged and rejected sentences, and end with respectful speech" {
   var course = course_of(["le tama", "sau le teine", "tama"], ["afio le tama aliʻi", "le fael"])
@@ -45,4 +45,40 @@ test "the words that need examples are a table" {
 test "an empty course says so" {
   expect lessons(course_of([], [])) == "There are no lessons yet.\n"
   expect words_needed(course_of([], [])) == "Every word has enough example sentences.\n"
+}
+
+// Returns the heading, the Samoan and the note of each sentence that's printed.
+fn printed_entries(course: Course) -> List<(Text, Text, Text)> {
+  text = lessons(course)
+  lines = text.lines()
+  var entries = List<(Text, Text, Text)>(), heading = ""
+  for at, line in lines {
+    if line.starts_with("=") { heading = lines[at - 1] }
+    if line.starts_with("    (") { entries.push((heading, lines[at - 1], lines[at + 1].trim())) }
+  }
+
+  entries
+}
+
+fn note_for(sentence: Sentence, known: Set<Word>) -> Text {
+  unknown = Set.of(as_written(sentence)).difference(known).keys()
+  if unknown.is_empty() { "Practice" } else { "New: {unknown.join(", ")}" }
+}
+
+test "every sentence that a learner can follow is printed, in order, with its new word" (
+  seed: u64,
+) {
+  course = random_course(seed)
+  var expected = List<(Text, Text, Text)>(), known = copy course.order.starting
+  for sentence in course.order.sentences() {
+    if Set.of(as_written(sentence)).difference(known).size > 1 { continue }
+    expected.push(("Lesson {expected.size / 8 + 1}", sentence.samoan, note_for(sentence, known)))
+    known.extend(as_written(sentence))
+  }
+
+  for sentence in course.pile(:respectful) {
+    expected.push(("Respectful speech", sentence.samoan, note_for(sentence, known)))
+  }
+
+  expect printed_entries(course) == expected
 }

@@ -1,6 +1,7 @@
 // A Session runs the view with no terminal.
 import ./course { Course }
-import ./samples { Drawn, course_of, said, vocabulary }
+import ./samples { Drawn, course_of, random_course, said, vocabulary }
+import ./decisions
 
 const down = "\x1b[B"
 
@@ -133,6 +134,36 @@ test "no keys break the printed lessons, and all of them can be undone" (
 
   while app.can_undo() { app.undo() }
   expect app.course == start
+}
+
+test "a key decides only the selected sentence, which can be saved and undone" (
+  seed: u64,
+  tab: Tab,
+  row: u8,
+) {
+  before = random_course(seed)
+  for key in ["a", "r", "s", "x"] {
+    var app = App.new(before)
+    app.open(tab)
+    app.selected = row % max(app.rows.size, 1)
+    selected = app.selected_sentence()
+    _ = press(edit app, key)
+    expect app.course.order.sentences().filter(other => selected != other)
+      == before.order.sentences().filter(other => selected != other)
+    for other in before.sentences {
+      expect selected == other or app.course.piles.get(other) == before.piles.get(other)
+    }
+
+    // main saves only when the revision has changed.
+    is_changed = app.course != before
+    expect (app.revision > 0) == is_changed
+    saved = decisions.encode(app.course)
+    expect decisions.decode(saved, before.order.starting, before.sentences.keys()) == app.course
+
+    revision = app.revision
+    app.undo()
+    expect app.course == before and (app.revision > revision) == is_changed
+  }
 }
 
 test "f goes round the flagged sentences" {
