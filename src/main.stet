@@ -45,6 +45,12 @@ fn autosave(path: Path, edit state: State) {
 }
 
 fn save_or_print(path: Path, edit state: State) {
+  claim if succeeds {
+    old state.saved_revision == state.app.revision or folder.save returned _
+  } else {
+    Console.print called
+  }
+
   save_changes(path, edit state) catch failure {
     Console.print(decisions.encode(state.app.course))
     fail Failure { message: "can't save, so decisions.json is printed above: {failure.message}" }
@@ -66,6 +72,10 @@ fn run_on_screen(path: Path, edit state: State) -> ui.Ending {
 }
 
 fn run(path: Path) -> ui.Ending {
+  // Unsaved decisions are saved or printed, even if the terminal fails.
+  claim after run_on_screen returned _ { save_or_print called }
+  claim after run_on_screen failed _ { save_or_print called }
+
   _lock = folder.lock(path)
   var state = State { app: App.new(folder.load(path)) }
 
