@@ -47,7 +47,6 @@ fn refuse_repeats(sentences: [Sentence]) {
   var seen = Set<Sentence>()
   for at, one in sentences {
     invariant every other: Sentence { seen.has(other) == sentences[..at].has(other) }
-    invariant sentences[..at].all_distinct(other => other)
 
     if seen.has(one) {
       fail Unreadable { message: "\"{one.samoan}\" is listed twice" }

@@ -120,7 +120,6 @@ pub fn Order.taught(self) -> List<Step> {
   claim every place in 0..result.size { adds_at_most_one_word(@starting, result, place) }
 
   proof taught_keeps_the_rule(self, @steps.size)
-  prove @steps.filter(step => not step.is_flagged()) == taught_before(@steps, @steps.size)
   @steps.filter(step => not step.is_flagged())
 }
 

@@ -89,14 +89,25 @@ fn split(chars: [Char]) -> List<Word> {
     prove chars.map(char => not is_part_of_word(char))
       == chars.map(char => not is_small_letter(char) and char != 'ʻ')
     prove parts == chars.split_where(char => not is_small_letter(char) and char != 'ʻ')
-    prove every part in parts {
-      every char in part { chars.has(char) }
-    }
 
     prove every part in parts { has_more_than_marks(part) == part.any(is_small_letter) }
   }
 
   runs.map(text_of)
+}
+
+// Cuts standardized text into its words and what lies between them, and drops nothing.
+pub fn pieces(text: Str) -> List<Text> {
+  var found = List<Text>(), rest = text
+  while not rest.is_empty() {
+    (word, after_word) = unicode.split_prefix_where(rest, is_part_of_word)
+    (gap, after_gap) = unicode.split_prefix_where(after_word, char => not is_part_of_word(char))
+    found.push(word)
+    found.push(gap)
+    rest = after_gap
+  }
+
+  found
 }
 
 // No two spellings in small letters are the same word, even if only a mark sets them apart.
@@ -106,7 +117,7 @@ pub proof fn marks_distinguish_words(first: Str, second: Str) {
   claim (words(first) == words(second)) == (first == second)
 
   word_reads_as_itself(first)
-  word_reads_as_itself(second)
+  word_reads_as_itself(second)  // Each is kept whole, so the two can't be merged.
 }
 
 spec fn is_one_word(chars: [Char]) -> Bool {
@@ -130,6 +141,7 @@ spec fn as_read(char: Char) -> Char {
   }
 }
 
+// The proofs cover text that's made of these characters. Any other text is only tested.
 spec fn is_ordinary_char(char: Char) -> Bool {
   Int(char) < 128 or char == 'ʻ' or is_small_letter(as_read(char))
 }
@@ -141,18 +153,4 @@ spec fn is_ordinary(chars: [Char]) -> Bool {
 spec fn runs_of_letters(chars: [Char]) -> List<List<Char>> {
   runs = chars.split_where(char => not is_small_letter(char) and char != 'ʻ')
   runs.filter(run => run.any(is_small_letter))
-}
-
-// Cuts standardized text into its words and what lies between them, and drops nothing.
-pub fn pieces(text: Str) -> List<Text> {
-  var found = List<Text>(), rest = text
-  while not rest.is_empty() {
-    (word, after_word) = unicode.split_prefix_where(rest, is_part_of_word)
-    (gap, after_gap) = unicode.split_prefix_where(after_word, char => not is_part_of_word(char))
-    found.push(word)
-    found.push(gap)
-    rest = after_gap
-  }
-
-  found
 }

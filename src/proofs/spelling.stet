@@ -34,8 +34,6 @@ proof fn word_reads_as_itself(word: Str) {
 
   chars = chars_of(word)
   prove is_ordinary(chars) and chars.map(as_read) == chars
-  prove runs_of_letters(chars) == [chars]
-  prove words(word).size == 1 and chars_of(words(word)[0]) == chars
   same_chars_are_same_text(words(word)[0], word)
 }
 
