@@ -7,6 +7,8 @@
   of the lessons, so sentences that relied on it may be flagged too.
 - **Can an apostrophe be a quotation mark?** Taken as never, since a wrong guess would merge two
   words. Speech has to be in double quotes.
+- **Is other punctuation ever typed for a length mark, as in `tama:` or `tama^`?** Taken as no, so
+  those read as *tama*. A macron or an overline after a vowel is a length mark.
 - **How many examples does a word need?** Taken as three.
 
 ## Rules that must always hold
@@ -23,9 +25,11 @@
 - An offer scores two points for each word that it unlocks, and one for each neglected word in it. A
   tie goes to the sentence with fewer different words, and then to the earlier row.
 - A word unlocks another if that can't be taught now, but could be straight after it.
-- A familiar word is neglected if none of the last eight sentences in the lessons has it.
+- A familiar word is neglected if none of the last eight sentences in the lessons has it. No word is
+  neglected until there are eight.
 - A repair goes just ahead of the first flagged sentence that it helps. Anything else goes at the
   end. To move a sentence later, remove it and accept it again.
+- Repairs aren't scored. The one for the earliest flag comes first, and then the earlier row.
 - Capitals don't distinguish words. A hyphen separates them, names are words, and numerals aren't.
 - An example is usable if it's accepted or waiting, and some order reaches it one new word at a time.
   The same words in the same order count once. Starting words need no examples.

@@ -40,14 +40,33 @@ stays out of lessons.txt until it's repaired, and the queue offers any repairs f
 with no new word can be accepted for practice from the waiting tab.
 
 ## What's proved and what's tested
-Proved, given each sentence's words:
-- No sentence chosen for the lessons has more than one word beyond the starting vocabulary and the
-  earlier sentences.
-- An accepted sentence is flagged exactly when it has two or more new words. Removing one keeps the
-  others in order.
-- A rejected or respectful sentence is never among the accepted ones, and is never offered.
-- Every offer has exactly one unfamiliar word at the place where it would go.
+Proved:
+- **Marks.** Ordinary text is split into its runs of letters and glottal stops, in lower case, and
+  each word keeps all of its marks. So two words that differ by a mark are never the same word.
+  Ordinary text is ASCII, `ʻ`, and *ā ē ī ō ū* and their capitals as single characters.
+- **One new word.** No sentence chosen for the lessons has more than one word beyond the starting
+  vocabulary and the earlier sentences, going by the Samoan text that the program holds for each.
+  The chosen sentences are all the unflagged ones, in the accepted order.
+- **Flags.** An accepted sentence is flagged exactly when it has two or more new words. Removing a
+  sentence flags none ahead of it, and accepting one flags none at all.
+- **Decisions.** A sentence can be accepted exactly when it has at most one new word and isn't
+  accepted already. Deciding about one sentence leaves the others in their order and their piles. A
+  rejected or respectful sentence is never among the accepted ones.
+- **The queue.** Every offer is a waiting sentence with exactly one unfamiliar word at the place
+  where it would go. Every sentence that fits at the end is offered, and so is every repair, ahead
+  of the first flagged sentence that it helps. None is offered twice. Repairs come first, and the
+  rest go by the score of the unlocks and revisits that were found.
+- **Leaving.** When the screen closes, even because the terminal failed, decisions that are marked
+  as unsaved are handed to the code that saves them, and are printed if that fails.
 
-Only tested: splitting text into words (including that length marks and glottal stops distinguish
-them), that every sentence which fits is offered, the ranking, the words needed, the text of the
-reports, the screen, undo, and saving through kills, power cuts and a full disk.
+Only tested:
+- Text with any other character, such as a curly apostrophe or a length mark that's typed after its
+  vowel. Reading your two files, and tidying a sentence's spaces.
+- Finding the unlocks and revisits, breaking ties, the words needed, and writing the chosen
+  sentences into lessons.txt. Each is compared with a slow, plain model on random courses.
+- The screen, what each key does, and undo.
+- Marking a decision as unsaved, reading saved decisions back, and saving through kills, power cuts
+  and a full disk.
+
+Checked as it runs: that a decision is about one of the course's sentences and a place that exists,
+and that decisions.json lists no sentence twice.
