@@ -56,8 +56,8 @@ Proved:
   where it would go. Every sentence that fits at the end is offered, and so is every repair, ahead
   of the first flagged sentence that it helps. None is offered twice. Repairs come first, and the
   rest go by the score of the unlocks and revisits that were found.
-- **Leaving.** When the screen closes, even because the terminal failed, decisions that are marked
-  as unsaved are handed to the code that saves them, and are printed if that fails.
+- **Leaving.** If the screen closes with decisions marked as unsaved, even because the terminal
+  failed, the program either saves or prints. What it saves or prints is only tested.
 
 Only tested:
 - Text with any other character, such as a curly apostrophe or a length mark that's typed after its
