@@ -52,6 +52,13 @@ test "removing a sentence shows the flags, and the queue offers a repair" {
   expect press(edit app, "a2").count("Lesson 1") == 4
 }
 
+test "a removed sentence that's accepted again from its own tab repairs the lessons" {
+  var app = App.new(course_of(["le tama", "sau le tama", "sau le teine"], []))
+  expect press(edit app, each("2r5", "2s4", "2x3")).contains("2 flagged")
+  expect press(edit app, "a").contains("3 words in 1 lesson")
+  expect app.course.order.place_of(said("le tama")) == 0
+}
+
 test "a waiting sentence can be accepted for practice, but not with two new words" {
   var app = begun_app()
   expect press(edit app, "3a").contains("Accepted: tama")
