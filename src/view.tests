@@ -2,6 +2,7 @@
 import ./course { Course }
 import ./samples { Drawn, course_of, random_course, said, vocabulary }
 import ./decisions
+import ./queue
 
 const down = "\x1b[B"
 
@@ -170,6 +171,30 @@ test "a key decides only the selected sentence, which can be saved and undone" (
     revision = app.revision
     app.undo()
     expect app.course == before and (app.revision > revision) == is_changed
+  }
+}
+
+// Returns where the queue would put the sentence if it were waiting, or else the end.
+fn place_by_queue(course: Course, sentence: Sentence) -> Size {
+  var with_it_waiting = copy course
+  with_it_waiting.set_status(sentence, :waiting)
+  offers = queue.offers(with_it_waiting)
+  offers.first_where(offer => offer.sentence == sentence)?.place else course.order.steps.size
+}
+
+test "a sentence goes to the same place, whichever tab it's accepted from" (seed: u64, row: u8) {
+  before = random_course(seed)
+  for tab in Tab.all {
+    var app = App.new(before)
+    app.open(tab)
+    app.selected = row % max(app.rows.size, 1)
+    sentence = app.selected_sentence() else continue
+    if before.status(sentence) is :accepted(_) { continue }
+
+    place = place_by_queue(before, sentence)
+    fits = before.order.unfamiliar_words(sentence, place).size <= 1
+    _ = press(edit app, "a")
+    expect app.course.order.place_of(sentence) == if fits { place } else { none }
   }
 }
 
