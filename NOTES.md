@@ -27,8 +27,9 @@
 - A word unlocks another if that can't be taught now, but could be straight after it.
 - A familiar word is neglected if none of the last eight sentences in the lessons has it. No word is
   neglected until there are eight.
-- A repair goes just ahead of the first flagged sentence that it helps. Anything else goes at the
-  end. To move a sentence later, remove it and accept it again.
+- A repair goes just ahead of the first flagged sentence that it helps, whichever tab it's accepted
+  from, and each of those tabs lists its repairs first. Anything else goes at the end. To move a
+  sentence later, remove it and accept it again.
 - Repairs aren't scored. The one for the earliest flag comes first, and then the earlier row.
 - Capitals don't distinguish words. A hyphen separates them, names are words, and numerals aren't.
 - An example is usable if it's accepted or waiting, and some order reaches it one new word at a time.

@@ -61,10 +61,16 @@ fn lesson_rows(order: Order) -> List<Row> {
   listed
 }
 
-// The sentences with the fewest new words come first, so those for practice are at the top.
+// Repairs come first, as offers, so that they go to the same place as from the queue. Of the rest,
+// those with the fewest new words come first, so practice sentences are at the top.
 fn unplaced_rows(order: Order, sentences: [Sentence]) -> List<Row> {
-  sentences
+  repairs = queue.repairs(order, sentences)
+  repairing = Set.of(repairs.map(offer => offer.sentence))
+  others = sentences
+    .filter(one => not repairing.has(one))
     .map(one => (one, order.unfamiliar_words(one, order.steps.size)))
     .sorted_by(((_, new_words)) => new_words.size)
     .map(((one, new_words)) => Row.unplaced(one, new_words))
+
+  repairs.map(offer => Row.offer(offer)) + others
 }

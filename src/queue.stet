@@ -103,9 +103,9 @@ pub fn offers(course: Course) -> List<Offer> {
 
 // A repair goes just ahead of a flagged sentence, and teaches one of the words that it's flagged
 // for. The earliest comes first, since mending that often clears the later flags too.
-fn repairs(order: Order, waiting: [Sentence]) -> List<Offer> {
+pub fn repairs(order: Order, unplaced: [Sentence]) -> List<Offer> {
   claim every offer in result {
-    adds_just_its_word(order, offer) and waiting.has(offer.sentence)
+    adds_just_its_word(order, offer) and unplaced.has(offer.sentence)
   }
 
   claim every offer in result {
@@ -114,7 +114,7 @@ fn repairs(order: Order, waiting: [Sentence]) -> List<Offer> {
 
   claim result.all_distinct(offer => offer.sentence)
   claim is_ranked(result)
-  claim every sentence in waiting {
+  claim every sentence in unplaced {
     every place in 0..order.steps.size {
       if helps(order, sentence, place) { is_offered_by(result, sentence, place) }
     }
@@ -124,23 +124,23 @@ fn repairs(order: Order, waiting: [Sentence]) -> List<Offer> {
   for place, step in order.steps {
     invariant every offer in found { offered.has(offer.sentence) and offer.place < place }
     invariant every one in offered { is_offered_by(found, one, place) }
-    invariant every one in waiting {
+    invariant every one in unplaced {
       every earlier in 0..place {
         if helps(order, one, earlier) { is_offered_by(found, one, earlier) }
       }
     }
 
     if not step.is_flagged() { continue }
-    for at, sentence in waiting {
+    for at, sentence in unplaced {
       invariant every offer in found { offered.has(offer.sentence) and offer.place <= place }
       invariant every one in offered { is_offered_by(found, one, place) }
-      invariant every one in waiting {
+      invariant every one in unplaced {
         every earlier in 0..place {
           if helps(order, one, earlier) { is_offered_by(found, one, earlier) }
         }
       }
 
-      invariant every one in waiting[..at] {
+      invariant every one in unplaced[..at] {
         if helps(order, one, place) { offered.has(one) }
       }
 
