@@ -21,6 +21,10 @@ test "a rarer look-alike of a mark is neither dropped nor taken for another lett
   for mark in "‾￣".chars { expect words("tama{mark} ta{mark}ma") == ["tamā", "tāma"] }
 }
 
+test "an overline that's drawn over its vowel is a length mark" {
+  expect words("tama\u{305} A\u{305}va\u{305}") == ["tamā", "āvā"]
+}
+
 // The cases come from Unicode's tables, so this finds marks that the program's list lacks.
 test "whatever Unicode calls another form of a mark distinguishes words" {
   marks = ["'", "`", "′", "\u{2035}", "\u{301}", "\u{304}", "\u{305}", "\u{313}", "\u{314}"]
