@@ -34,6 +34,15 @@ test "whatever Unicode calls another form of a mark distinguishes words" {
   }
 }
 
+test "every form of a macron, an overline or an apostrophe is read as the mark it stands for" {
+  for code in 0..=0xffff {
+    char = Char.of(u32(code)) else continue
+    form = unicode.nfkd("{char}")
+    if form.trim() is "\u{304}" | "\u{305}" { expect words("tama{char}") == ["tamā"] }
+    if form is "'" | "`" | "′" | "\u{2035}" { expect words("{char}ava") == ["ʻava"] }
+  }
+}
+
 test "other accents are kept, even with no composed form" {
   expect words("tamâ tama\u{305}") == ["tamâ", "tama\u{305}"]
 }
