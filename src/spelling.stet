@@ -16,7 +16,7 @@ fn standard_char(char: Char) -> Char {
     '\'' | '‘' | '’' | '‛' | '`' | '´' | '′' | '＇' | 'ʼ' | 'ʽ' | 'ʾ' | 'ʿ' => glottal_stop
     '\u{2035}' | '\u{ff40}' | '❛' | '❜' | '΄' | '᾽' | '᾿' | '῾' | '՚' | '\u{5f3}' => glottal_stop
     'ꞌ' | 'Ꞌ' | 'ʹ' | 'ˈ' | 'ˊ' | '\u{2cb}' => glottal_stop
-    '¯' | 'ˉ' | '‾' | '￣' | '﹉'..='﹌' => length_mark
+    '¯' | 'ˉ' | '‾' | '\u{305}' | '￣' | '﹉'..='﹌' => length_mark
     _ if char == zero_width_space => ' '
     else => char
   }

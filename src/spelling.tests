@@ -44,7 +44,7 @@ test "every form of a macron, an overline or an apostrophe is read as the mark i
 }
 
 test "other accents are kept, even with no composed form" {
-  expect words("tamâ tama\u{305}") == ["tamâ", "tama\u{305}"]
+  expect words("tamâ tama\u{310}") == ["tamâ", "tama\u{310}"]
 }
 
 test "punctuation, numerals and stray marks aren't words" {
