@@ -26,6 +26,11 @@ fn standard_char(char: Char) -> Char {
 pub fn standardize(text: Str) -> Text {
   claim if is_ordinary(chars_of(text)) { chars_of(result) == chars_of(text).map(standard_char) }
 
+  // A person reads the same letters and marks as before, in capitals too.
+  claim if is_ordinary(chars_of(text)) {
+    chars_of(result).map(as_read) == chars_of(text).map(as_read)
+  }
+
   standard = composed(text).char_list().map(standard_char)
   visible = standard.filter(char => not unicode.is_default_ignorable(char))
   prove if is_ordinary(chars_of(text)) { standard == chars_of(text).map(standard_char) }

@@ -8,6 +8,7 @@ proof fn ordinary_char_facts(char: Char) {
 
   claim is_ordinary_char(unicode.lower_char(char)) and is_ordinary_char(standard_char(char))
   claim standard_char(unicode.lower_char(char)) == as_read(char)
+  claim as_read(standard_char(char)) == as_read(char)
   claim not unicode.is_default_ignorable(char)
   claim unicode.is_letter(char) == (is_small_letter(as_read(char)) or char == 'ʻ')
   claim is_part_of_word(char) == unicode.is_letter(char)
