@@ -43,7 +43,8 @@ with no new word can be accepted for practice from the waiting tab.
 Proved:
 - **Marks.** Ordinary text is split into its runs of letters and glottal stops, in lower case, and
   each word keeps all of its marks. So two words that differ by a mark are never the same word.
-  Ordinary text is ASCII, `ʻ`, and *ā ē ī ō ū* and their capitals as single characters.
+  Ordinary text is ASCII, `ʻ`, and *ā ē ī ō ū* and their capitals as single characters. In ASCII,
+  only an apostrophe or a backtick is a mark, so `tama:` and `tama^` are read as *tama*.
 - **One new word.** No sentence chosen for the lessons has more than one word beyond the starting
   vocabulary and the earlier sentences, going by the Samoan text that the program holds for each.
   The chosen sentences are all the unflagged ones, in the accepted order.
@@ -51,7 +52,8 @@ Proved:
   sentence flags none ahead of it, and accepting one flags none at all.
 - **Decisions.** A sentence can be accepted exactly when it has at most one new word and isn't
   accepted already. Deciding about one sentence leaves the others in their order and their piles. A
-  rejected or respectful sentence is never among the accepted ones.
+  rejected or respectful sentence is never among the accepted ones, though the same Samoan with
+  another translation or other punctuation counts as another sentence.
 - **The queue.** Every offer is a waiting sentence with exactly one unfamiliar word at the place
   where it would go. Every sentence that fits at the end is offered, and so is every repair, ahead
   of the first flagged sentence that it helps. None is offered twice. Repairs come first, and the
@@ -61,10 +63,13 @@ Proved:
 
 Only tested:
 - Text with any other character, such as a curly apostrophe or a length mark that's typed after its
-  vowel. Reading your two files, and tidying a sentence's spaces.
+  vowel.
+- Reading your two files, and that the Samoan which the program holds is what you typed, with its
+  spaces tidied.
 - Finding the unlocks and revisits, breaking ties, the words needed, and writing the chosen
   sentences into lessons.txt. Each is compared with a slow, plain model on random courses.
-- The screen, what each key does, and undo.
+- The screen, what each key does, and undo. That includes putting an accepted sentence at the place
+  that the queue found for it, from any tab.
 - Marking a decision as unsaved, reading saved decisions back, and saving through kills, power cuts
   and a full disk.
 
