@@ -1,15 +1,35 @@
 # Notes
 
 ## Open questions
+- **Should a decision cover the same Samoan with another translation?** Taken as no. So if the
+  translation of a respectful or rejected sentence is corrected, the queue offers it again with no
+  warning, and it can end up in an ordinary lesson. Its card could show the earlier decision.
+- **Should the speaker be told when an accepted sentence's row is edited or deleted?** Taken as no.
+  If *tama* is corrected to *tamā* in the sheet, the lessons keep *tama* until that sentence is
+  removed. The Lessons tab could mark sentences that are no longer in the sheet.
+- **Is a course's folder ever synced between computers?** Taken as no. The lock is for one computer,
+  and a decisions.json that's replaced while the course is open is overwritten at the next decision,
+  with no warning. The program could refuse to save over a file that it didn't write.
 - **Does the one-word rule cover the unit on respectful speech?** Taken as no, since those sentences
   are saved and not accepted. The unit follows the lessons, and names each sentence's untaught words.
 - **Does a flagged sentence still teach its words?** Taken as no. It keeps its place but is left out
   of the lessons, so sentences that relied on it may be flagged too.
 - **Can an apostrophe be a quotation mark?** Taken as never, since a wrong guess would merge two
-  words. Speech has to be in double quotes.
+  words. Speech has to be in double quotes, or `'Sau le tama'` is read and printed as *ʻSau le
+  tamaʻ*. The program could refuse a glottal stop that has no vowel after it.
 - **Is other punctuation ever typed for a length mark, as in `tama:` or `tama^`?** Taken as no, so
-  those read as *tama*. A macron or an overline after a vowel is a length mark.
+  those read as *tama*, and `ta:ma` as two words. A macron or an overline after a vowel is a length
+  mark.
+- **Should a row be refused if its marks look damaged?** Taken as no. A mark that a space parts from
+  its word is ignored, so `ʻ ava` reads as *ava*. A `?` that a bad export left in place of a mark is
+  punctuation, so `va?a` reads as two words.
+- **Which decision stands if two decided sentences turn out to be one?** That can happen when a new
+  version reads one more look-alike as a mark. Taken as the speaker's choice: the course doesn't
+  open until one of the two is deleted from decisions.json. The program could keep the accepted one.
 - **How many examples does a word need?** Taken as three.
+- **Does a word need examples if it's only in rejected or respectful sentences?** Taken as no, since
+  it may be misspelled or not meant for the lessons. So rejecting a word's only sentence takes it off
+  the words needed.
 
 ## Rules that must always hold
 1. No sentence in the lessons has more than one word that I haven't met in the starting vocabulary
@@ -35,7 +55,9 @@
 - An example is usable if it's accepted or waiting, and some order reaches it one new word at a time.
   The same words in the same order count once. Starting words need no examples.
 - A sentence is its Samoan and its translation together. Repeated rows count once. An edited row is a
-  new sentence, and a decided one stays in the course even if its row is deleted.
+  new sentence, and a decided one stays in the course even if its row is deleted. If it's then
+  removed, it waits only until the program closes.
+- Only the sheet's first row is a heading. A second one, as from joining two sheets, is a sentence.
 - Taking a word out of the starting vocabulary flags the sentences that now break the order.
 - A bad row or a damaged decisions.json stops the program from starting. So do lessons with no
   decisions.json, and another copy of the program that has the course open.
