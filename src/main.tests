@@ -200,3 +200,35 @@ test "a new course doesn't overwrite lessons that are already there" with scenar
     expect file("lessons.txt") == "our first draft"
   })
 }
+
+fn write_sheet(rows: [Str]) {
+  write_file("course/sentences.csv", "samoan,translation\n{rows.join("\n")}\n")
+}
+
+// A course with these rows, whose learners start with "ʻo le".
+fn with_rows(rows: [Str], scene: fn()) {
+  with_course(() => {
+    write_sheet(rows)
+    write_file("course/starting-words.txt", "ʻo le")
+    scene()
+  })
+}
+
+test "respectful Samoan stays out of the lessons when its translation is corrected" with scenarios {
+  with_rows(["ʻO le maota.,The residnce."], () => {
+    first = open_course()
+    press(first, "s", "Saved for respectful speech")
+    quit(first)
+
+    write_sheet(["ʻO le maota.,The residence."])
+    second = open_course()
+    expect shows(second, "No waiting sentence")
+    expect not file("words-needed.txt").contains("maota")
+    press(second, "3", "The residence.")
+    press(second, "a", "Not accepted. The same Samoan is saved for respectful speech.")
+    press(second, "s", "Saved for respectful speech")
+    quit(second)
+    expect file("lessons.txt").starts_with("There are no lessons yet.")
+    expect file("lessons.txt").contains("The residence.")
+  })
+}
