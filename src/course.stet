@@ -17,6 +17,13 @@ pub type Course {
   // A sentence that's rejected, or saved for respectful speech, is never in the lessons.
   claim every step in @order.steps { not @piles.has(step.sentence) }
 
+  // Nor is the Samoan of a respectful one, whatever its capitals, punctuation or translation.
+  claim every step in @order.steps {
+    every saved, pile in @piles {
+      if pile is :respectful { step.sentence.wording != saved.wording }
+    }
+  }
+
   // No sentence is accepted twice.
   claim @order.steps.all_distinct(step => step.sentence)
 

@@ -1,4 +1,6 @@
 // A Session runs the view with no terminal.
+import random
+import unicode
 import ./course { Course }
 import ./samples { Drawn, course_of, random_course, said, vocabulary }
 import ./decisions
@@ -142,6 +144,49 @@ test "no keys break the printed lessons, and all of them can be undone" (
 
   while app.can_undo() { app.undo() }
   expect app.course == start
+}
+
+// The same words as three volunteers might contribute them.
+fn versions(samoan: Str) -> List<Sentence> {
+  [
+    Sentence.new("{samoan}.", "One translation."),
+    Sentence.new("{samoan}.", "Another translation."),
+    Sentence.new("“{unicode.upper(samoan).replace(" ", ", ")}!”", "One translation."),
+  ]
+}
+
+// Returns the Samoan of each printed sentence, in small letters and with no punctuation.
+fn plain_samoan(printed: Str) -> List<Text> {
+  unindented = printed.lines().filter(line => not line.starts_with(" "))
+  unindented.filter(line => line.ends_with(".") or line.ends_with("”")).map(line => {
+    Text.from_chars(unicode.lower(line).char_list().filter(char => not "“”,.!".contains("{char}")))
+  })
+}
+
+test "no keys print the same Samoan in a lesson and as respectful, and all can be undone" (
+  seed: u64,
+) {
+  contributed = ["le maota", "le tama", "sau le tama"].flat_map(samoan => versions(samoan))
+  var app = App.new(Course.new(vocabulary("le"), contributed)), rng = random.new(seed)
+  var earlier = List<Course>()
+  for _ in 0..20 {
+    before = copy app.course
+    app.open(Tab.all[rng.below(Tab.all.size)])
+    app.selected = rng.below(max(app.rows.size, 1))
+    _ = press(edit app, ["a", "a", "a", "s", "r", "x"][rng.below(6)])
+    if app.course != before { earlier.push(before) }
+
+    printed = report.lessons(app.course)
+    (lessons, respectful) = printed.cut_text("Respectful speech")
+    saved = plain_samoan(respectful else "")
+    expect saved.size == app.course.pile(:respectful).size
+    expect plain_samoan(lessons).all(samoan => not saved.has(samoan))
+  }
+
+  for before in reverse earlier {
+    app.undo()
+    expect app.course == before
+  }
 }
 
 test "a key decides only the selected sentence, which can be saved and undone" (
