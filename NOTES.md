@@ -1,9 +1,6 @@
 # Notes
 
 ## Open questions
-- **Should a decision cover the same Samoan with another translation?** Taken as no. So if the
-  translation of a respectful or rejected sentence is corrected, the queue offers it again with no
-  warning, and it can end up in an ordinary lesson. Its card could show the earlier decision.
 - **Should the speaker be told when an accepted sentence's row is edited or deleted?** Taken as no.
   If *tama* is corrected to *tamā* in the sheet, the lessons keep *tama* until that sentence is
   removed. The Lessons tab could mark sentences that are no longer in the sheet.
@@ -39,6 +36,7 @@
    other is.
 4. Every sentence that the queue offers me has exactly one unfamiliar word.
 5. A sentence that I rejected, or saved for respectful speech, is never in the ordinary lessons.
+   Samoan that I saved for respectful speech is never in one under any translation.
 6. My decisions aren't lost, and if they can't be saved I'm told.
 
 ## Other rules
@@ -57,6 +55,12 @@
 - A sentence is its Samoan and its translation together. Repeated rows count once. An edited row is a
   new sentence, and a decided one stays in the course even if its row is deleted. If it's then
   removed, it waits only until the program closes.
+- A reserved sentence unlocks nothing, is unlocked by nothing, and is no example of its words. It
+  stays on its tab, even if that's Respectful, and can be saved or rejected. Accepting it is refused,
+  with the reason.
+- A rejection covers just that sentence, since its translation may have been the reason.
+- A decisions.json with an accepted sentence that's reserved opens with that one taken out, and the
+  screen says so. That can't be undone, and it's saved with the next decision.
 - Only the sheet's first row is a heading. A second one, as from joining two sheets, is a sentence.
 - Taking a word out of the starting vocabulary flags the sentences that now break the order.
 - A bad row or a damaged decisions.json stops the program from starting. So do lessons with no

@@ -39,6 +39,11 @@ Removing a sentence flags each later one that's left with two or more new words.
 stays out of lessons.txt until it's repaired, and the queue offers any repairs first. A sentence
 with no new word can be accepted for practice from the waiting tab.
 
+Two sentences have the *same Samoan* if they have the same words in the same order, whatever their
+capitals, punctuation or translations. While one is saved as respectful, the others are *reserved*:
+they're never offered, and can't be accepted. Saving it takes any accepted ones out of the lessons,
+so that they wait again, and one undo puts them back.
+
 ## What's proved and what's tested
 Proved:
 - **Marks.** Ordinary text is split into its runs of letters and glottal stops, in lower case, and
@@ -50,14 +55,15 @@ Proved:
   The chosen sentences are all the unflagged ones, in the accepted order.
 - **Flags.** An accepted sentence is flagged exactly when it has two or more new words. Removing a
   sentence flags none ahead of it, and accepting one flags none at all.
-- **Decisions.** A sentence can be accepted exactly when it has at most one new word and isn't
-  accepted already. Deciding about one sentence leaves the others in their order and their piles. A
-  rejected or respectful sentence is never among the accepted ones, though the same Samoan with
-  another translation or other punctuation counts as another sentence.
-- **The queue.** Every offer is a waiting sentence with exactly one unfamiliar word at the place
-  where it would go. Every sentence that fits at the end is offered, and so is every repair, ahead
-  of the first flagged sentence that it helps. None is offered twice. Repairs come first, and the
-  rest go by the score of the unlocks and revisits that were found.
+- **Decisions.** A sentence can be accepted exactly when it has at most one new word, and is
+  neither reserved nor accepted already. Deciding about one sentence leaves the others in their order
+  and their piles, except that saving it as respectful takes out all those with the same Samoan. A
+  rejected or respectful sentence is never among the accepted ones, and nor is the Samoan of a
+  respectful one.
+- **The queue.** Every offer is a waiting sentence that isn't reserved, with exactly one unfamiliar
+  word at the place where it would go. Every such sentence that fits at the end is offered, and so is
+  every repair, ahead of the first flagged sentence that it helps. None is offered twice. Repairs
+  come first, and the rest go by the score of the unlocks and revisits that were found.
 - **Leaving.** If the screen closes with decisions marked as unsaved, even because the terminal
   failed, the program either saves or prints. What it saves or prints is only tested.
 

@@ -1,10 +1,11 @@
 // The state of the interface, and what the speaker can do to it. It knows nothing about the screen.
-import ./course { Course, Status }
+import ./course { Course, Status, is_displaced }
 import ./listing { Row, Tab }
 import ./sentence { Sentence }
 
-// What it takes to undo a decision.
-data Move { sentence: Sentence, status_before: Status }
+// What it takes to undo a decision. `taken_out` has the other sentences that it took out of the
+// lessons, with their places, in order. They go back last, so `status_before` doesn't count them.
+data Move { sentence: Sentence, status_before: Status, taken_out: List<(Sentence, Size)> = [] }
 
 pub type App {
   pub readonly course: Course,
@@ -13,13 +14,15 @@ pub type App {
   pub selected: Size = 0,
   pub is_showing_help: Bool = false,
   pub readonly notice: Text = "",
+  // The sentences that just left the lessons because their Samoan is saved as respectful.
+  pub readonly taken_out: List<Sentence> = [],
   // Counts the changes to the course, so that main knows when to save.
   pub readonly revision: Size = 0,
   history: List<Move> = [],
 }
 
-pub fn App.new(take course: Course) -> App {
-  var app = App { course }
+pub fn App.new(take course: Course, take taken_out: List<Sentence> = []) -> App {
+  var app = App { course, taken_out }
   app.open(:queue)
   app
 }
@@ -50,8 +53,10 @@ pub fn App.accept(edit self) {
   place = if @rows[@selected] is :offer(offer) { offer.place } else { @course.order.steps.size }
   move = Move { sentence, status_before: @course.status(sentence) }
   @course.accept(sentence, place) catch refusal {
+    @taken_out = []
     @notice = match refusal {
       :already_accepted => "That sentence is already accepted."
+      :reserved => "Not accepted. The same Samoan is saved for respectful speech."
       :too_many_new(words) => "Not accepted. It has {words.size} new words: {words.join(", ")}"
     }
 
@@ -70,9 +75,23 @@ pub fn App.remove(edit self) { @move_selected(:waiting) }
 
 fn App.move_selected(edit self, status: Status) {
   sentence = @selected_sentence() else return
-  @history.push(Move { sentence, status_before: @course.status(sentence) })
+  move = Move.before(@course, sentence, status)
   @course.set_status(sentence, status)
-  @note_change("{outcome(status)}: {sentence.samoan}")
+  @note_change("{outcome(status)}: {sentence.samoan}", move.taken_out.map(((other, _)) => other))
+  @history.push(move)
+}
+
+fn Move.before(course: Course, sentence: Sentence, status: Status) -> Move {
+  var move = Move { sentence, status_before: course.status(sentence) }
+  for place, step in course.order.steps {
+    if step.sentence == sentence {
+      move.status_before = :accepted(place - move.taken_out.size)
+    } else if is_displaced(step.sentence, sentence, status) {
+      move.taken_out.push((step.sentence, place))
+    }
+  }
+
+  move
 }
 
 pub fn App.can_undo(self) -> Bool { not @history.is_empty() }
@@ -80,11 +99,13 @@ pub fn App.can_undo(self) -> Bool { not @history.is_empty() }
 pub fn App.undo(edit self) {
   move = @history.pop() else return
   @course.set_status(move.sentence, move.status_before)
+  for (other, place) in move.taken_out { @course.set_status(other, :accepted(place)) }
   @note_change("Undone: {move.sentence.samoan}")
 }
 
-fn App.note_change(edit self, notice: Str) {
+fn App.note_change(edit self, notice: Str, take taken_out: List<Sentence> = []) {
   @notice = notice
+  @taken_out = taken_out
   @revision += 1
   @rows = listing.rows(@course, @tab)
 

@@ -25,6 +25,13 @@ pub fn show(row: Row) {
       )
     }
     :unplaced(sentence, new_words) => show_standing(sentence, new_words, prospect(new_words.size))
+    :reserved(sentence, new_words) => {
+      show_standing(
+        sentence,
+        new_words,
+        "It can't be accepted while the same Samoan is saved as respectful.",
+      )
+    }
     :word(short) => show_shortage(short)
   }
 }

@@ -31,13 +31,33 @@ pub type Course {
   claim every step in @order.steps { @sentences.has(step.sentence) }
   claim every sentence, _ in @piles { @sentences.has(sentence) }
 
-pub type Refusal = already_accepted | too_many_new(List<Word>)
+pub type Refusal = already_accepted | reserved | too_many_new(List<Word>)
+
+// A sentence is reserved while another with the same Samoan is saved as respectful.
+pub spec fn is_reserved(piles: Map<Sentence, Pile>, sentence: Sentence) -> Bool {
+  any saved, pile in piles {
+    pile is :respectful and saved != sentence and saved.wording == sentence.wording
+  }
+}
+
+pub fn reserved_among(piles: Map<Sentence, Pile>, sentences: [Sentence]) -> Set<Sentence> {
+  claim every one: Sentence {
+    result.has(one) == (sentences.has(one) and is_reserved(piles, one))
+  }
+
+  respectful = piles.keys().filter(saved => piles.get(saved) == :respectful)
+  by_wording = respectful.group_by(saved => saved.wording)
+  Set.of(sentences.filter(one => {
+    by_wording.get(one.wording) is some(same) and same.any(saved => saved != one)
+  }))
+}
 
 pub fn Course.new(starting: Set<Word>, contributed: [Sentence]) -> Course {
   Course.resume(starting, contributed, [], Map())
 }
 
-// A sentence that's been decided stays in the course, even if it's no longer contributed.
+// A sentence that's been decided stays in the course, even if it's no longer contributed. An
+// accepted one that's reserved waits again.
 pub fn Course.resume(
   starting: Set<Word>,
   contributed: [Sentence],
@@ -46,12 +66,14 @@ pub fn Course.resume(
 ) -> Course {
   require every sentence in accepted { not piles.has(sentence) }
   proved require accepted.all_distinct(sentence => sentence)
-  claim result.order.starting == starting and result.order.sentences() == accepted
-  claim result.piles == piles
-  claim every sentence in contributed { result.sentences.has(sentence) }
+  claim result.order.starting == starting and result.piles == piles
+  claim result.order.sentences() == accepted.filter(sentence => not is_reserved(piles, sentence))
+  claim every sentence in contributed + accepted { result.sentences.has(sentence) }
 
   sentences = Set.of(contributed + accepted + piles.keys())
-  Course { sentences, order: Order.new(starting, accepted), piles }
+  reserved = reserved_among(piles, accepted)
+  kept = accepted.filter(sentence => not reserved.has(sentence))
+  Course { sentences, order: Order.new(starting, kept), piles }
 }
 
 pub fn Course.status(self, sentence: Sentence) -> Status {
@@ -73,6 +95,21 @@ pub fn Course.waiting(self) -> List<Sentence> {
   @sentences.keys().filter(sentence => not accepted.has(sentence) and not @piles.has(sentence))
 }
 
+pub spec fn Course.is_candidate(self, sentence: Sentence) -> Bool {
+  @is_waiting(sentence) and not is_reserved(@piles, sentence)
+}
+
+// Returns the waiting sentences that may go in the lessons, once their words allow it.
+pub fn Course.candidates(self) -> List<Sentence> {
+  claim every sentence: Sentence { result.has(sentence) == @is_candidate(sentence) }
+  claim result.all_distinct(sentence => sentence)
+
+  var found = @waiting()
+  reserved = reserved_among(@piles, found)
+  found.retain(sentence => not reserved.has(sentence))
+  found
+}
+
 pub fn Course.pile(self, pile: Pile) -> List<Sentence> {
   claim every sentence: Sentence { result.has(sentence) == (@piles.get(sentence) == pile) }
 
@@ -84,6 +121,7 @@ pub fn Course.accept(edit self, sentence: Sentence, place: Size) {
   require @sentences.has(sentence), place <= @order.steps.size
   claim succeeds
     == ((old @order).place_of(sentence) is none
+      and not is_reserved(old @piles, sentence)
       and (old @order).unfamiliar_words(sentence, place).size <= 1)
   claim if succeeds { @order.steps[place].sentence == sentence } else { identical(self, old self) }
 
@@ -107,19 +145,34 @@ pub fn Course.accept(edit self, sentence: Sentence, place: Size) {
   }
 
   if @order.place_of(sentence) is not none { fail Refusal.already_accepted }
+  if reserved_among(@piles, [sentence]).has(sentence) { fail Refusal.reserved }
   new_words = @order.unfamiliar_words(sentence, place)
   if new_words.size > 1 { fail Refusal.too_many_new(new_words) }
   @set_status(sentence, :accepted(place))
   proof inserting_flags_nothing(old @order, @order, sentence, place)
 }
 
+// Whether `accepted` leaves its place when `moved` is given this status.
+pub fn is_displaced(accepted: Sentence, moved: Sentence, status: Status) -> Bool {
+  accepted == moved or (status is :set_aside(:respectful) and accepted.wording == moved.wording)
+}
+
 // Moves a sentence from wherever it is, and works out every flag again. Unlike `accept`, this can
 // put a sentence where it's flagged, as undoing its removal has to.
 pub fn Course.set_status(edit self, sentence: Sentence, status: Status) {
   require @sentences.has(sentence)
+  require status is not :accepted(_) or not reserved_among(@piles, [sentence]).has(sentence)
 
-  // The other accepted sentences stay, in the same order, with the same starting vocabulary.
-  spec others = (old @order).sentences().filter(other => other != sentence)
+  // Saving it as respectful takes its Samoan out of the lessons. The other accepted sentences stay,
+  // in the same order, with the same starting vocabulary.
+  spec others = (old @order).sentences().filter(other => {
+    if status is :set_aside(:respectful) {
+      other.wording != sentence.wording
+    } else {
+      other != sentence
+    }
+  })
+
   claim @order.sentences()
     == if status is :accepted(place) {
       others[..place] + [sentence] + others[place..]
@@ -138,15 +191,16 @@ pub fn Course.set_status(edit self, sentence: Sentence, status: Status) {
     other == sentence or @piles.get(other) == (old @piles).get(other)
   }
 
-  // Removing a sentence flags none ahead of it.
-  spec ahead = (old @order).place_of(sentence) else others.size
+  // Removing sentences flags none ahead of the first of them.
+  spec ahead = (old @order).sentences().find_where(other => is_displaced(other, sentence, status))
+    else others.size
   claim if status is not :accepted(_) {
     every at in 0..ahead {
       (old @order).steps[at].is_flagged() or not @order.steps[at].is_flagged()
     }
   }
 
-  var accepted = @order.sentences().filter(other => other != sentence)
+  var accepted = @order.sentences().filter(other => not is_displaced(other, sentence, status))
   prove accepted.all_distinct(one => one)
   prove accepted[..ahead] == @order.sentences()[..ahead]
   _ = @piles.swap_remove(sentence)

@@ -2,7 +2,7 @@
 // the spreadsheet can't change what was approved. Words and flags are worked out again on loading.
 import json { Json }
 import ./contributions { Unreadable }
-import ./course { Course, Pile }
+import ./course { Course, Pile, reserved_among }
 import ./sentence { Sentence }
 import ./spelling { Word }
 
@@ -17,6 +17,9 @@ data Decisions {
 
 Decisions is Json { is_saved = true }
 
+// `taken_out` has the sentences that were saved as accepted, though their Samoan is respectful.
+pub data Resumed { course: Course, taken_out: List<Sentence> = [] }
+
 pub fn encode(course: Course) -> Text {
   decisions = Decisions {
     accepted: to_saved(course.order.sentences()),
@@ -27,7 +30,7 @@ pub fn encode(course: Course) -> Text {
   "{json.pretty(json.encode(decisions))}\n"
 }
 
-pub fn decode(saved: [u8], starting: Set<Word>, contributed: [Sentence]) -> Course {
+pub fn decode(saved: [u8], starting: Set<Word>, contributed: [Sentence]) -> Resumed {
   decisions = json.decode_saved<Decisions>(saved) catch e { fail Unreadable { message: "{e}" } }
   accepted = from_saved(decisions.accepted)
   respectful = from_saved(decisions.respectful)
@@ -38,7 +41,10 @@ pub fn decode(saved: [u8], starting: Set<Word>, contributed: [Sentence]) -> Cour
   var piles = Map<Sentence, Pile>()
   for one in respectful { piles[one] = :respectful }
   for one in rejected { piles[one] = :rejected }
-  Course.resume(starting, contributed, accepted, piles)
+  Resumed {
+    course: Course.resume(starting, contributed, accepted, piles),
+    taken_out: reserved_among(piles, accepted).keys(),
+  }
 }
 
 fn refuse_repeats(sentences: [Sentence]) {

@@ -9,20 +9,20 @@ test "a course reads back as it was" (choices: List<(Drawn, Pile?)>) {
     course.set_status(drawn.sentence(), status)
   }
 
-  expect decode(encode(course), vocabulary("le"), contributed) == course
+  expect decode(encode(course), vocabulary("le"), contributed) == Resumed { course }
 }
 
 test "decisions outlast their rows in the spreadsheet, and new rows wait" {
   var before = course_of(["le tama"], ["le maota", "le fale"])
   before.set_status(said("le maota"), :set_aside(:respectful))
-  after = decode(encode(before), vocabulary("le"), all_said(["le teine"]))
+  after = decode(encode(before), vocabulary("le"), all_said(["le teine"])).course
   expect encode(after) == encode(before)
   expect after.waiting() == all_said(["le teine"])
 }
 
 test "a smaller starting vocabulary flags the sentences that relied on it" {
   saved = encode(course_of(["le tama"], []))
-  expect decode(saved, vocabulary(""), []).order.flagged_count() == 1
+  expect decode(saved, vocabulary(""), []).course.order.flagged_count() == 1
 }
 
 test "damaged or contradictory decisions are refused" {

@@ -2,7 +2,7 @@
 import io
 import ./contributions
 import ./course { Course }
-import ./decisions
+import ./decisions { Resumed }
 import ./report
 import ./spelling
 
@@ -27,11 +27,11 @@ pub fn lock(folder: Path) -> io.Lock {
   }
 }
 
-pub fn load(folder: Path) -> Course {
+pub fn load(folder: Path) -> Resumed {
   read_course(folder) catch io.Error(e) { fail file_failure(e) }
 }
 
-fn read_course(folder: Path) -> Course {
+fn read_course(folder: Path) -> Resumed {
   sheet = io.read_text("{folder}/{sentences_file}")
   contributed = contributions.parse(sheet) catch e {
     fail Failure { message: "{sentences_file}: {e.message}" }
@@ -41,7 +41,7 @@ fn read_course(folder: Path) -> Course {
   saved = io.read("{folder}/{decisions_file}") catch io.Error { reason: :missing, .. } {
     fresh = Course.new(starting, contributed)
     refuse_other_lessons(folder, fresh)
-    return fresh
+    return Resumed { course: fresh }
   }
 
   decisions.decode(saved, starting, contributed) catch e {

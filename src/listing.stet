@@ -1,5 +1,5 @@
 // The tabs, and the rows that each one lists.
-import ./course { Course }
+import ./course { Course, reserved_among }
 import ./order { Order, Step }
 import ./queue { Offer }
 import ./report { sentences_per_lesson }
@@ -8,7 +8,8 @@ import ./shortage { Shortage }
 import ./spelling { Word }
 
 const empty_queue = "No waiting sentence has just one unfamiliar word. "
-  + "Press 3 to look for practice sentences, or 6 for the words that need more examples."
+  + "Press 3 to look for practice sentences, or 6 for the words that need more examples. "
+  + "Samoan that's saved as respectful is never offered."
 
 pub table Tab | key: Char | title: Str     | if_empty: Str {
   queue       | '1'       | "Queue"        | empty_queue
@@ -24,6 +25,7 @@ pub type Row =
   | taught(Step, lesson: Size)
   | flagged(Step)
   | unplaced(Sentence, new_words: List<Word>)
+  | reserved(Sentence, new_words: List<Word>)
   | word(Shortage)
 
 // Returns the sentence that a key acts on when this row is selected.
@@ -31,7 +33,7 @@ pub fn Row.sentence(self) -> Sentence? {
   match self {
     :offer(offer) => offer.sentence
     :taught(step, _) | :flagged(step) => step.sentence
-    :unplaced(sentence, _) => sentence
+    :unplaced(sentence, _) | :reserved(sentence, _) => sentence
     :word(_) => none
   }
 }
@@ -40,9 +42,9 @@ pub fn rows(course: Course, tab: Tab) -> List<Row> {
   match tab {
     :queue => queue.offers(course).map(offer => Row.offer(offer))
     :lessons => lesson_rows(course.order)
-    :waiting => unplaced_rows(course.order, course.waiting())
-    :respectful => unplaced_rows(course.order, course.pile(:respectful))
-    :rejected => unplaced_rows(course.order, course.pile(:rejected))
+    :waiting => unplaced_rows(course, course.waiting())
+    :respectful => unplaced_rows(course, course.pile(:respectful))
+    :rejected => unplaced_rows(course, course.pile(:rejected))
     :words => shortage.shortages(course).map(short => Row.word(short))
   }
 }
@@ -63,14 +65,18 @@ fn lesson_rows(order: Order) -> List<Row> {
 
 // Repairs come first, as offers, so that they go to the same place as from the queue. Of the rest,
 // those with the fewest new words come first, so practice sentences are at the top.
-fn unplaced_rows(order: Order, sentences: [Sentence]) -> List<Row> {
-  repairs = queue.repairs(order, sentences)
+fn unplaced_rows(course: Course, sentences: [Sentence]) -> List<Row> {
+  order = course.order
+  reserved = reserved_among(course.piles, sentences)
+  repairs = queue.repairs(order, sentences.filter(one => not reserved.has(one)))
   repairing = Set.of(repairs.map(offer => offer.sentence))
   others = sentences
     .filter(one => not repairing.has(one))
     .map(one => (one, order.unfamiliar_words(one, order.steps.size)))
     .sorted_by(((_, new_words)) => new_words.size)
-    .map(((one, new_words)) => Row.unplaced(one, new_words))
+    .map(((one, new_words)) => {
+      if reserved.has(one) { Row.reserved(one, new_words) } else { Row.unplaced(one, new_words) }
+    })
 
   repairs.map(offer => Row.offer(offer)) + others
 }

@@ -77,7 +77,8 @@ fn run(path: Path) -> ui.Ending {
   claim after run_on_screen failed _ { save_or_print called }
 
   _lock = folder.lock(path)
-  var state = State { app: App.new(folder.load(path)) }
+  resumed = folder.load(path)
+  var state = State { app: App.new(resumed.course, resumed.taken_out) }
 
   // The volunteers' files may have changed since the last run.
   folder.write_reports(path, state.app.course)

@@ -1,4 +1,5 @@
 // These tests run the real main on a simulated machine.
+import json
 import unix
 import extra/tui
 import server/scenarios {
@@ -230,5 +231,38 @@ test "respectful Samoan stays out of the lessons when its translation is correct
     quit(second)
     expect file("lessons.txt").starts_with("There are no lessons yet.")
     expect file("lessons.txt").contains("The residence.")
+  })
+}
+
+// The text of a decisions.json with these sentences, each written as a row of the sheet.
+fn saved_decisions(accepted: [Str], respectful: [Str] = [], rejected: [Str] = []) -> Text {
+  lists = [("accepted", accepted), ("respectful", respectful), ("rejected", rejected)]
+  fields = lists.map(((name, rows)) => "\"{name}\":[{rows.map(row => saved_row(row)).join(",")}]")
+  "{json.pretty("\{{fields.join(",")}}")}\n"
+}
+
+fn saved_row(row: Str) -> Text {
+  (samoan, translation) = row.cut(',')
+  "\{\"samoan\":\"{samoan}\",\"translation\":\"{translation else ""}\"}"
+}
+
+test "saved decisions that teach respectful Samoan open with it taken out" with scenarios {
+  a = "ʻO le maota.,The residence."
+  b = "ʻo le MAOTA!,The chief's house!"
+  c = "ʻO le maota lenei.,This is the residence."
+  with_rows([a, b, c], () => {
+    write_file("course/decisions.json", saved_decisions([a, c], respectful: [b]))
+    program = open_course()
+    expect shows(program, "1 sentence was taken out of the lessons")
+    expect screen_of(program).contains("ʻO le maota.") and screen_of(program).contains("1 flagged")
+    expect not file("lessons.txt").contains("Lesson 1")
+    press(program, "3", "reserved      ʻO le maota.")
+
+    press(program, "4x1", "Queue: 1 of 2")
+    expect screen_of(program).contains("Needed by   ʻO le maota lenei.")
+    press(program, "\x1b[B", "Queue: 2 of 2")
+    expect screen_of(program).contains("Needed by   ʻO le maota lenei.")
+    quit(program)
+    expect file("decisions.json") == saved_decisions([c])
   })
 }

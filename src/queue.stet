@@ -64,7 +64,7 @@ spec fn points(offer: Offer) -> Int { 2 * offer.unlocks.size + offer.revisits.si
 // Returns the repairs, and then the other offers, best first.
 pub fn offers(course: Course) -> List<Offer> {
   claim every offer in result { adds_just_its_word(course.order, offer) }
-  claim every offer in result { course.is_waiting(offer.sentence) }
+  claim every offer in result { course.is_candidate(offer.sentence) }
   claim result.all_distinct(offer => offer.sentence)
 
   // A repair helps the sentence that it goes ahead of, and any other offer goes at the end.
@@ -79,7 +79,7 @@ pub fn offers(course: Course) -> List<Offer> {
 
   // No sentence that fits at the end is passed over.
   claim every sentence: Sentence {
-    if course.is_waiting(sentence) and fits(course.order, sentence, end) {
+    if course.is_candidate(sentence) and fits(course.order, sentence, end) {
       any offer in result { offer.sentence == sentence }
     }
   }
@@ -87,7 +87,7 @@ pub fn offers(course: Course) -> List<Offer> {
   // Every repair is offered, no later than the first flagged sentence that it helps.
   claim every sentence: Sentence {
     every place in 0..end {
-      if course.is_waiting(sentence) and helps(course.order, sentence, place) {
+      if course.is_candidate(sentence) and helps(course.order, sentence, place) {
         is_offered_by(result, sentence, place)
       }
     }
@@ -95,7 +95,7 @@ pub fn offers(course: Course) -> List<Offer> {
 
   claim is_ranked(result)
 
-  waiting = course.waiting()
+  waiting = course.candidates()
   first = repairs(course.order, waiting)
   repairing = Set.of(first.map(offer => offer.sentence))
   first + next_steps(course.order, waiting).filter(offer => not repairing.has(offer.sentence))

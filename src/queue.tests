@@ -1,4 +1,6 @@
-import ./samples { Drawn, as_written, course_of, random_course, said, vocabulary }
+import ./samples {
+  Drawn, as_written, course_of, has_respectful_twin, random_course, said, vocabulary,
+}
 
 fn offered(course: Course) -> List<Text> { offers(course).map(offer => offer.sentence.samoan) }
 
@@ -43,6 +45,30 @@ test "an unlock ties with two revisits, and the earlier row wins" {
   tied: List<Str> = each(["le a tama", "e i sau"], ["e i sau", "le a tama"])
   course = course_of(["a", "e", "i", "o", "u", "fa", "ga", "la", "mo"], tied + ["sau nei"])
   expect offered(course) == tied.map(text => Text(text))
+}
+
+test "respectful Samoan isn't offered, even as a repair, and has no part in an unlock" {
+  var course = course_of(
+    ["sau le maota"],
+    ["le maota", "Le maota!", "le tama", "tama afio", "Tama, afio!", "maota tele"],
+  )
+  expect offers(course).map(offer => offer.unlocks.join(" ")) == ["", "", "afio"]
+  for text in ["le maota", "tama afio"] { course.set_status(said(text), :set_aside(:respectful)) }
+  expect offered(course) == ["le tama"] and offers(course)[0].unlocks.is_empty()
+}
+
+test "a save covers just the same words in the same order, and a rejection just its sentence" {
+  sheet = [
+    Sentence.new("ʻO le tama.", "The boy."),
+    Sentence.new("ʻO le tamā.", "The father."),
+    Sentence.new("Le tama.", "The boy."),
+    Sentence.new("ʻO le fale.", "The hose."),
+    Sentence.new("ʻO le fale.", "The house."),
+  ]
+  var course = Course.new(vocabulary("ʻo le"), sheet)
+  course.set_status(sheet[0], :set_aside(:respectful))
+  course.set_status(sheet[3], :set_aside(:rejected))
+  expect offers(course).map(offer => offer.sentence) == [sheet[2], sheet[1], sheet[4]]
 }
 
 test "an empty course offers nothing" { expect offered(course_of([], [])).is_empty() }
@@ -110,8 +136,10 @@ fn teachable(sentences: [Sentence], known: Set<Word>) -> Set<Word> {
 // Follows NOTES.md in the slowest way. Of the course, it reads only the texts and the decisions.
 fn offers_by_model(course: Course) -> List<Offer> {
   accepted = course.order.sentences()
-  waiting =
-    course.sentences.keys().filter(one => not accepted.has(one) and not course.piles.has(one))
+  waiting = course.sentences.keys().filter(one => {
+    not accepted.has(one) and not course.piles.has(one) and not has_respectful_twin(course, one)
+  })
+
   var first = List<Offer>(), taught = List<Sentence>()
   for place, one in accepted {
     known_there = known_after(course.order.starting, accepted[..place])

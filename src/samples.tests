@@ -59,7 +59,9 @@ pub fn random_course(seed: u64) -> Course {
     match rng.below(10) {
       0 => made.set_status(sentence, :set_aside(:rejected))
       1 => made.set_status(sentence, :set_aside(:respectful))
-      2..=5 => made.set_status(sentence, :accepted(rng.below(made.order.steps.size + 1)))
+      2..=5 if not has_respectful_twin(made, sentence) => {
+        made.set_status(sentence, :accepted(rng.below(made.order.steps.size + 1)))
+      }
       else => {}
     }
   }
@@ -70,4 +72,10 @@ pub fn random_course(seed: u64) -> Course {
 // Reads the words of a random course's sentence, with none of the program's idea of a word.
 pub fn as_written(sentence: Sentence) -> List<Word> {
   sentence.samoan.trim_suffix(".").trim_suffix("!").split(' ').map(word => Text(word))
+}
+
+// Whether another sentence of a random course has the same words, and is saved as respectful.
+pub fn has_respectful_twin(made: Course, sentence: Sentence) -> Bool {
+  made.pile(:respectful)
+    .any(saved => saved != sentence and as_written(saved) == as_written(sentence))
 }

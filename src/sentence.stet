@@ -3,7 +3,7 @@ import unicode
 import ./spelling { Word }
 
 // `words` has each of the sentence's words once. `wording` has them as they're written, with any
-// repeats, and a space between them.
+// repeats, and a space between them. Two sentences with one `wording` have the same Samoan.
 pub type Sentence {
   pub readonly samoan: Text,
   pub readonly translation: Text,

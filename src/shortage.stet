@@ -30,8 +30,8 @@ pub fn shortages(course: Course) -> List<Shortage> {
 
 // The same words with another translation or other punctuation aren't another example.
 fn distinct_examples(course: Course) -> List<Sentence> {
-  candidates = course.order.sentences() + course.waiting()
-  Map.of(candidates, sentence => (sentence.wording, sentence)).values()
+  examples = course.order.sentences() + course.candidates()
+  Map.of(examples, sentence => (sentence.wording, sentence)).values()
 }
 
 // A sentence is looked at again only when one of its words is learned, since this runs at each key.

@@ -1,6 +1,8 @@
 import ./course { Pile }
 import ./queue
-import ./samples { Drawn, as_written, course_of, random_course, said, vocabulary }
+import ./samples {
+  Drawn, as_written, course_of, has_respectful_twin, random_course, said, vocabulary,
+}
 
 fn listed(course: Course) -> List<Text> {
   shortages(course).map(short => "{short.word} {short.usable} {short.stuck}")
@@ -49,7 +51,8 @@ test "a word has no usable example just if accepting every offer never teaches i
 fn listed_by_model(course: Course) -> List<Text> {
   var examples = List<List<Word>>()
   for sentence in course.sentences {
-    if not course.piles.has(sentence) { examples.push_unique(as_written(sentence)) }
+    if course.piles.has(sentence) or has_respectful_twin(course, sentence) { continue }
+    examples.push_unique(as_written(sentence))
   }
 
   // A round that reaches nothing more is the last that could, so this many are enough.

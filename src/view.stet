@@ -33,11 +33,18 @@ pub fn show(edit app: App) {
   show_rows(edit app)
   ui.column(padding: (1, 0), () => {
     ui.label(app.notice)
+    if not app.taken_out.is_empty() { show_taken_out(app.taken_out) }
     ui.key_help()
   })
 
   handle_keys(edit app)
   if app.is_showing_help { show_help(edit app) }
+}
+
+fn show_taken_out(sentences: [Sentence]) {
+  count = sentences.size.with_noun("sentence was", "sentences were")
+  ui.text("{count} taken out of the lessons, as the Samoan is respectful:", style: flag)
+  ui.label(sentences.map(sentence => sentence.samoan).join("  "))
 }
 
 fn show_help(edit app: App) {
@@ -109,6 +116,7 @@ fn show_row(row: Row) {
     :flagged(step) => show_line("! Flagged", flag, step.sentence, step.new_words)
     :unplaced(sentence, []) => show_line("practice", muted, sentence, [])
     :unplaced(sentence, words) => show_line("{words.size} new", muted, sentence, words)
+    :reserved(sentence, words) => show_line("reserved", muted, sentence, words)
     :word(short) => {
       tag = "{short.usable}/{examples_wanted} {short.word}"
       show_line(tag, Style {}, short.example, [short.word])

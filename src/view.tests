@@ -2,7 +2,9 @@
 import random
 import unicode
 import ./course { Course }
-import ./samples { Drawn, course_of, random_course, said, vocabulary }
+import ./samples {
+  Drawn, as_written, course_of, has_respectful_twin, random_course, said, vocabulary,
+}
 import ./decisions
 import ./queue
 
@@ -73,6 +75,41 @@ test "a sentence that was set aside can be brought back" {
   var app = fresh_app()
   expect press(edit app, each("s4x", "r5x")).contains("Back to waiting: le tama")
   expect app.course == fresh_app().course
+}
+
+test "saving a sentence takes its Samoan out of the lessons, and one undo puts it back" {
+  a = Sentence.new("ʻO le maota.", "The residence.")
+  b = Sentence.new("ʻo le MAOTA!", "The chief's house!")
+  c = Sentence.new("ʻO le maota lenei.", "This is the residence.")
+  var app = App.new(Course.new(vocabulary("ʻo le"), [a, b, c]))
+  screen = press(edit app, "aa3s")
+  expect screen.contains("1 sentence was taken out of the lessons")
+  expect app.taken_out == [a] and app.course.waiting() == [a]
+  expect app.course.order.steps.map(step => step.new_words) == [["maota", "lenei"]]
+  expect press(edit app, "1").contains("No waiting sentence")
+
+  expect not press(edit app, "u").contains("taken out")
+  expect app.course.order.taught().map(step => step.sentence) == [a, c]
+  expect app.course.waiting() == [b]
+}
+
+test "one undo puts back several accepted sentences with the same Samoan, each in its place" {
+  start = course_of(["le maota", "le tama", "Le maota!", "sau le maota", "LE MAOTA"], [])
+  var app = App.new(start)
+  expect press(edit app, "2{down.repeat(each(0, 2, 4))}s").contains("2 sentences were taken out")
+  expect app.course.order.sentences() == [said("le tama"), said("sau le maota")]
+  _ = press(edit app, "u")
+  expect app.course == start and not app.can_undo()
+}
+
+test "respectful Samoan is listed on its tab, where it's no repair and can't be accepted" {
+  var course = course_of(["sau le maota"], ["Le maota!", "le maota"])
+  course.set_status(said("le maota"), :set_aside(:respectful))
+  var app = App.new(course)
+  screen = press(edit app, each("3", "3r5", "3s4"))
+  expect screen.contains("reserved      Le maota!") and screen.contains("It can't be accepted")
+  expect press(edit app, "a").contains("Not accepted. The same Samoan is saved for respectful")
+  expect app.course.order.sentences() == [said("sau le maota")]
 }
 
 test "the words that need examples are listed, and keys there decide nothing" {
@@ -189,7 +226,7 @@ test "no keys print the same Samoan in a lesson and as respectful, and all can b
   }
 }
 
-test "a key decides only the selected sentence, which can be saved and undone" (
+test "a key decides only the selected sentence or its Samoan, and can be saved and undone" (
   seed: u64,
   tab: Tab,
   row: u8,
@@ -201,8 +238,14 @@ test "a key decides only the selected sentence, which can be saved and undone" (
     app.selected = row % max(app.rows.size, 1)
     selected = app.selected_sentence()
     _ = press(edit app, key)
+    others = before.order.sentences().filter(other => selected != other)
+    taken_out = others.filter(other => {
+      key == "s" and selected is some(saved) and as_written(saved) == as_written(other)
+    })
+
+    expect app.taken_out == taken_out
     expect app.course.order.sentences().filter(other => selected != other)
-      == before.order.sentences().filter(other => selected != other)
+      == others.filter(other => not taken_out.has(other))
     for other in before.sentences {
       expect selected == other or app.course.piles.get(other) == before.piles.get(other)
     }
@@ -211,7 +254,8 @@ test "a key decides only the selected sentence, which can be saved and undone" (
     is_changed = app.course != before
     expect (app.revision > 0) == is_changed
     saved = decisions.encode(app.course)
-    expect decisions.decode(saved, before.order.starting, before.sentences.keys()) == app.course
+    expect decisions.decode(saved, before.order.starting, before.sentences.keys())
+      == decisions.Resumed { course: app.course }
 
     revision = app.revision
     app.undo()
@@ -238,6 +282,7 @@ test "a sentence goes to the same place, whichever tab it's accepted from" (seed
 
     place = place_by_queue(before, sentence)
     fits = before.order.unfamiliar_words(sentence, place).size <= 1
+      and not has_respectful_twin(before, sentence)
     _ = press(edit app, "a")
     expect app.course.order.place_of(sentence) == if fits { place } else { none }
   }
