@@ -266,3 +266,30 @@ test "saved decisions that teach respectful Samoan open with it taken out" with 
     expect file("decisions.json") == saved_decisions([c])
   })
 }
+
+const boy = "ʻO le tama.,The boy."
+const house = "ʻO le fale.,The house."
+
+fn written_files() -> List<Text?> {
+  ["decisions.json", "lessons.txt", "words-needed.txt"].map(name => read_file("course/{name}"))
+}
+
+test "decisions that arrive while the course is open aren't overwritten" with scenarios {
+  is_before_first_save = each(false, true)
+  with_rows([boy, house], () => {
+    program = open_course()
+    if not is_before_first_save { press(program, "a", "Accepted: ʻO le tama.") }
+    write_file("course/decisions.json", saved_decisions([boy, house]))
+    arrived = written_files()
+
+    press(program, if is_before_first_save { "ar" } else { "r" }, "Rejected: ʻO le fale.")
+    expect written_files() == arrived
+    expect shows(program, "NOT SAVED: decisions.json was changed elsewhere")
+
+    program.type_text("q")
+    expect program.wait_for_exit(5s) == 1
+    expect written_files() == arrived
+    printed = program.terminal_output().replace("\r\n", "\n")
+    expect printed.contains(saved_decisions([boy], rejected: [house]))
+  })
+}
