@@ -293,3 +293,70 @@ test "decisions that arrive while the course is open aren't overwritten" with sc
     expect printed.contains(saved_decisions([boy], rejected: [house]))
   })
 }
+
+// What can happen while a course is open in a synced folder.
+type SyncEvent =
+  | decide
+  | theirs_arrives
+  | empty_arrives
+  | earlier_returns
+  | latest_returns
+  | deleted
+
+test "a save replaces just what this run last read or wrote, or a missing file" (
+  begins_with_decisions: Bool,
+  events: [SyncEvent; 6],
+) with scenarios {
+  with_rows([boy, house], () => {
+    // `own` has each decisions.json that the program has read or written, with the latest last.
+    var own = List<Text>(), is_boy_accepted = false, is_unsaved = false
+    if begins_with_decisions {
+      own.push(saved_decisions([]) + "\n")
+      write_file("course/decisions.json", own[0])
+    }
+
+    program = open_course()
+    for event in events {
+      var expected = written_files()
+      if event is :decide {
+        program.type_text(if is_boy_accepted { "u" } else { "a" })
+        (is_boy_accepted, is_unsaved) = (not is_boy_accepted, true)
+      } else {
+        expected[0] = match event {
+          :theirs_arrives => saved_decisions([house])
+          :empty_arrives => ""
+          :earlier_returns => own.get(own.size - 2)
+          :latest_returns => own.last()
+          else => none
+        }
+
+        sync_decisions(expected[0])
+      }
+
+      scenarios.wait(2 * save_retry_interval)
+      if is_unsaved and (expected[0] is none or expected[0] == own.last()) {
+        own.push(saved_decisions(if is_boy_accepted { [boy] } else { [] }))
+        is_unsaved = false
+        expect file("decisions.json") == own.last()
+        expect file("lessons.txt").contains("New: tama") == is_boy_accepted
+      } else {
+        expect written_files() == expected
+      }
+
+      expect screen_of(program).contains("NOT SAVED") == is_unsaved
+    }
+
+    at_the_end = written_files()
+    program.type_text("q")
+    expect program.wait_for_exit(5s) == if is_unsaved { 1 } else { 0 }
+    expect written_files() == at_the_end
+  })
+}
+
+fn sync_decisions(contents: Text?) {
+  if contents is some(text) {
+    write_file("course/decisions.json", text)
+  } else if read_file("course/decisions.json") is not none {
+    remove_file("course/decisions.json")
+  }
+}
