@@ -4,9 +4,6 @@
 - **Should the speaker be told when an accepted sentence's row is edited or deleted?** Taken as no.
   If *tama* is corrected to *tamā* in the sheet, the lessons keep *tama* until that sentence is
   removed. The Lessons tab could mark sentences that are no longer in the sheet.
-- **Is a course's folder ever synced between computers?** Taken as no. The lock is for one computer,
-  and a decisions.json that's replaced while the course is open is overwritten at the next decision,
-  with no warning. The program could refuse to save over a file that it didn't write.
 - **Does the one-word rule cover the unit on respectful speech?** Taken as no, since those sentences
   are saved and not accepted. The unit follows the lessons, and names each sentence's untaught words.
 - **Does a flagged sentence still teach its words?** Taken as no. It keeps its place but is left out
@@ -38,6 +35,8 @@
 5. A sentence that I rejected, or saved for respectful speech, is never in the ordinary lessons.
    Samoan that I saved for respectful speech is never in one under any translation.
 6. My decisions aren't lost, and if they can't be saved I'm told.
+7. Decisions that were in the folder before my save began are never overwritten, unless this run read
+   or wrote them.
 
 ## Other rules
 - An offer scores two points for each word that it unlocks, and one for each neglected word in it. A
@@ -66,4 +65,6 @@
 - A bad row or a damaged decisions.json stops the program from starting. So do lessons with no
   decisions.json, and another copy of the program that has the course open.
 - A failed save is shown and retried. If it still fails at the end, the decisions are printed.
+- A save fails if decisions.json is there and isn't, byte for byte, what this run last read or wrote.
+  It's retried like any other, so it goes through if that file is moved away or put back as it was.
 - Undo goes back as far as the start of this run.

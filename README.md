@@ -22,6 +22,11 @@ The sample is only for trying the program. No fluent speaker has checked it.
 Your two files are read at each start, so you can keep adding to them. The others are rewritten
 after each decision, so copy the lessons before you edit them.
 
+If decisions.json is changed while the course is open, as in a synced folder, the program writes
+none of its three files. The screen says NOT SAVED, and quitting prints your decisions. Nothing is
+merged. A file that's merely missing is written again. A change that arrives during a save, or after
+it, can't be noticed in time, so volunteers should take turns.
+
 *Tama* and *tamā* are different words, and so are *ava* and *ʻava*. Any kind of apostrophe is read
 as a glottal stop, so put speech in double quotes. Spreadsheets tend to drop a plain `'` from the
 start of a cell, so type `ʻ` there.
@@ -78,6 +83,7 @@ Only tested:
   that the queue found for it, from any tab.
 - Marking a decision as unsaved, reading saved decisions back, and saving through kills, power cuts
   and a full disk.
+- Leaving alone a decisions.json that was changed elsewhere.
 
 Checked as it runs: that a decision is about one of the course's sentences and a place that exists,
 and that decisions.json lists no sentence twice.

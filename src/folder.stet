@@ -14,6 +14,10 @@ const words_file = "words-needed.txt"
 
 pub data Failure { message: Text }
 
+// The contents of decisions.json that this run last read or wrote, and so may replace. A write that
+// failed may still have reached the file, so `attempted` has what that one held.
+pub type OwnDecisions { latest: List<u8>? = none, attempted: List<u8>? = none }
+
 fn file_failure(error: io.Error) -> Failure { Failure { message: "{error.unquoted()}" } }
 
 // Two speakers in one folder would overwrite each other's decisions.
@@ -27,11 +31,11 @@ pub fn lock(folder: Path) -> io.Lock {
   }
 }
 
-pub fn load(folder: Path) -> Resumed {
+pub fn load(folder: Path) -> (Resumed, OwnDecisions) {
   read_course(folder) catch io.Error(e) { fail file_failure(e) }
 }
 
-fn read_course(folder: Path) -> Resumed {
+fn read_course(folder: Path) -> (Resumed, OwnDecisions) {
   sheet = io.read_text("{folder}/{sentences_file}")
   contributed = contributions.parse(sheet) catch e {
     fail Failure { message: "{sentences_file}: {e.message}" }
@@ -41,12 +45,14 @@ fn read_course(folder: Path) -> Resumed {
   saved = io.read("{folder}/{decisions_file}") catch io.Error { reason: :missing, .. } {
     fresh = Course.new(starting, contributed)
     refuse_other_lessons(folder, fresh)
-    return Resumed { course: fresh }
+    return (Resumed { course: fresh }, OwnDecisions {})
   }
 
-  decisions.decode(saved, starting, contributed) catch e {
+  resumed = decisions.decode(saved, starting, contributed) catch e {
     fail Failure { message: "{decisions_file}: {e.message}" }
   }
+
+  (resumed, OwnDecisions { latest: saved })
 }
 
 // Lessons with no decisions behind them are someone's own, or the last copy of a course.
@@ -56,12 +62,29 @@ fn refuse_other_lessons(folder: Path, fresh: Course) {
   fail Failure { message: "there's no {decisions_file}, so move {lessons_file} away to start anew" }
 }
 
-pub fn save(folder: Path, course: Course) {
-  io.save("{folder}/{decisions_file}", decisions.encode(course)) catch e { fail file_failure(e) }
-  write_reports(folder, course)
+// The lock doesn't reach other computers, so in a synced folder their decisions can arrive at any
+// time. Returns the file's contents, or none if it's missing.
+fn refuse_other_decisions(folder: Path, own: OwnDecisions) -> List<u8>? {
+  found = io.read("{folder}/{decisions_file}") catch e {
+    if e.reason is :missing { return none }
+    fail file_failure(e)
+  }
+
+  if own.latest == found or own.attempted == found { return found }
+  fail Failure { message: "{decisions_file} was changed elsewhere" }
 }
 
-pub fn write_reports(folder: Path, course: Course) {
+pub fn save(folder: Path, course: Course, edit own: OwnDecisions) {
+  contents = decisions.encode(course).into_bytes()
+  if refuse_other_decisions(folder, own) is some(found) { own.latest = found }
+  own.attempted = contents
+  io.save("{folder}/{decisions_file}", contents) catch e { fail file_failure(e) }
+  own = OwnDecisions { latest: contents }
+  write_reports(folder, course, own)
+}
+
+pub fn write_reports(folder: Path, course: Course, own: OwnDecisions) {
+  _ = refuse_other_decisions(folder, own)
   write_report("{folder}/{lessons_file}", report.lessons(course))
   write_report("{folder}/{words_file}", report.words_needed(course))
 }

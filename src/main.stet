@@ -10,7 +10,7 @@ import extra/term_ui as ui
 import extra/tui { Style }
 import ./app { App }
 import ./decisions
-import ./folder { Failure }
+import ./folder { Failure, OwnDecisions }
 import ./view
 
 // Builds a course from the sentences.csv and starting-words.txt in FOLDER.
@@ -24,11 +24,16 @@ const time_to_stop = 5s
 const save_retry_interval = 2s
 
 // `saved_revision` is the app's revision that the folder holds.
-type State { app: App, saved_revision: Size = 0, save_failure: Failure? = none }
+type State {
+  app: App,
+  own_decisions: OwnDecisions,
+  saved_revision: Size = 0,
+  save_failure: Failure? = none,
+}
 
 fn save_changes(path: Path, edit state: State) {
   if state.saved_revision == state.app.revision { return }
-  folder.save(path, state.app.course)
+  folder.save(path, state.app.course, edit state.own_decisions)
   state.saved_revision = state.app.revision
   state.save_failure = none
 }
@@ -77,11 +82,11 @@ fn run(path: Path) -> ui.Ending {
   claim after run_on_screen failed _ { save_or_print called }
 
   _lock = folder.lock(path)
-  resumed = folder.load(path)
-  var state = State { app: App.new(resumed.course, resumed.taken_out) }
+  (resumed, own_decisions) = folder.load(path)
+  var state = State { app: App.new(resumed.course, resumed.taken_out), own_decisions }
 
   // The volunteers' files may have changed since the last run.
-  folder.write_reports(path, state.app.course)
+  folder.write_reports(path, state.app.course, state.own_decisions)
   ending = run_on_screen(path, edit state) catch e {
     save_or_print(path, edit state)
     fail Failure { message: "can't use the terminal: {e}" }

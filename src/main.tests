@@ -294,6 +294,36 @@ test "decisions that arrive while the course is open aren't overwritten" with sc
   })
 }
 
+test "decisions.json can be replaced by a copy of itself, or deleted" with scenarios {
+  is_deleted = each(false, true)
+  with_rows([boy, house], () => {
+    program = open_course()
+    press(program, "a", "Accepted: ʻO le tama.")
+    sync_decisions(if is_deleted { none } else { file("decisions.json") })
+    press(program, "r", "Rejected: ʻO le fale.")
+    expect not screen_of(program).contains("NOT SAVED")
+    expect file("decisions.json") == saved_decisions([boy], rejected: [house])
+    quit(program)
+  })
+}
+
+test "a save that failed partway isn't taken for someone else's" with scenarios {
+  with_rows([boy, house], () => {
+    program = open_course()
+    for (keys, expected) in [("a", "Accepted"), ("r", "Rejected")] {
+      set_disk_fault(:error_after(each(0, 1)))
+      press(program, keys, expected)
+      scenarios.wait(save_retry_interval)
+      expect shows(program, "NOT SAVED") and not screen_of(program).contains("elsewhere")
+    }
+
+    set_disk_fault(:ok)
+    expect becomes_true(5s, () => not screen_of(program).contains("NOT SAVED"))
+    expect file("decisions.json") == saved_decisions([boy], rejected: [house])
+    quit(program)
+  })
+}
+
 // What can happen while a course is open in a synced folder.
 type SyncEvent =
   | decide
