@@ -390,3 +390,22 @@ fn sync_decisions(contents: Text?) {
     remove_file("course/decisions.json")
   }
 }
+
+// Starts the program, which has to refuse and write nothing, and returns the places that it names.
+fn refused_lines() -> List<Text> {
+  outcome = run_command("course")
+  expect outcome.exit_code == 1 and written_files() == [none, none, none]
+  outcome.stderr.lines().map(line => line.split(':').list()[1..3].join(":").trim())
+}
+
+test "every line with a damaged mark is named, and nothing is written" with scenarios {
+  damaged: [Str] = ["?O le va?a.,The boat.", "ʻO le ʻ ava.,The kava.", "'Sau le tama',He comes."]
+  with_rows([boy] + damaged, () => {
+    in_sheet = [3, 4, 5].map(line => "sentences.csv: line {line}")
+    expect refused_lines() == in_sheet
+    write_file("course/starting-words.txt", "ʻo le va?a")
+    expect refused_lines() == in_sheet + ["starting-words.txt: line 1"]
+    write_sheet([boy])
+    expect refused_lines() == ["starting-words.txt: line 1"]
+  })
+}
