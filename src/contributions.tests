@@ -21,3 +21,54 @@ test "a bad sheet is refused, with the place to look" {
   expect complaint("samoan,translation\n?,Yes.\n") == "line 2: the sentence has no words"
   expect complaint("samoan,translation\nIoe, sau.,Yes.\n").starts_with("line 2: ")
 }
+
+// A syllable as a volunteer might type it, and what it stands for.
+table Syllable    | keys: Str   | meant: Str {
+  plain           | "ta"        | "ta"
+  long            | "mā"        | "mā"
+  capital         | "Ē"         | "ē"
+  combining_mark  | "o\u{304}"  | "ō"
+  glottal         | "ʻa"        | "ʻa"
+  glottal_capital | "ʻŌ"        | "ʻō"
+  apostrophe      | "'I"        | "ʻi"
+  curly           | "‘u\u{304}" | "ʻū"
+  backtick        | "`e¯"       | "ʻē"
+  other_accent    | "’â"        | "ʻâ"
+  soft_hyphen     | "ʻ\u{ad}o"  | "ʻo"
+  end_of_word     | "le "       | "le "
+  end_of_question | "fea? "     | "fea "
+  end_of_speech   | "ai?” "     | "ai "
+}
+
+type Mishap = unharmed | saved_as_ascii | space_after_glottal | single_quotes(Bool)
+
+fn after_mishap(typed: Str, mishap: Mishap) -> Text {
+  match mishap {
+    :unharmed => typed
+    :saved_as_ascii => {
+      Text.from_chars(typed.char_list().map(char => if Int(char) < 128 { char } else { '?' }))
+    }
+    :space_after_glottal => {
+      typed.char_list()
+        .map(char => if "ʻ'‘`’".contains("{char}") { "{char} " } else { "{char}" })
+        .join("")
+    }
+    :single_quotes(is_curly) => if is_curly { "‘{typed}’" } else { "'{typed}'" }
+  }
+}
+
+test "Samoan is read as it was meant, or else it was damaged and is refused" (
+  drawn: List<Syllable>,
+  mishap: Mishap,
+) {
+  // It ends in a plain letter, since a mark that's lost from the end of a word can't be noticed.
+  syllables = drawn + [Syllable.plain]
+  typed = syllables.map(one => one.keys).join("")
+  cell = after_mishap(typed, mishap)
+  sentences = parse("samoan,translation\n{cell},Who?It's the boys' friend.\n") catch _ {
+    expect cell != typed
+    return
+  }
+
+  expect sentences.map(one => one.wording) == [syllables.map(one => one.meant).join("")]
+}
