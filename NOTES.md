@@ -8,15 +8,9 @@
   are saved and not accepted. The unit follows the lessons, and names each sentence's untaught words.
 - **Does a flagged sentence still teach its words?** Taken as no. It keeps its place but is left out
   of the lessons, so sentences that relied on it may be flagged too.
-- **Can an apostrophe be a quotation mark?** Taken as never, since a wrong guess would merge two
-  words. Speech has to be in double quotes, or `'Sau le tama'` is read and printed as *ʻSau le
-  tamaʻ*. The program could refuse a glottal stop that has no vowel after it.
 - **Is other punctuation ever typed for a length mark, as in `tama:` or `tama^`?** Taken as no, so
   those read as *tama*, and `ta:ma` as two words. A macron or an overline after a vowel is a length
   mark.
-- **Should a row be refused if its marks look damaged?** Taken as no. A mark that a space parts from
-  its word is ignored, so `ʻ ava` reads as *ava*. A `?` that a bad export left in place of a mark is
-  punctuation, so `va?a` reads as two words.
 - **Which decision stands if two decided sentences turn out to be one?** That can happen when a new
   version reads one more look-alike as a mark. Taken as the speaker's choice: the course doesn't
   open until one of the two is deleted from decisions.json. The program could keep the accepted one.
@@ -64,6 +58,9 @@
 - Taking a word out of the starting vocabulary flags the sentences that now break the order.
 - A bad row or a damaged decisions.json stops the program from starting. So do lessons with no
   decisions.json, and another copy of the program that has the course open.
+- Every bad line of both files is named in one go, and a row by the line where it starts. Only a
+  break in the CSV itself, such as a row with too many cells, hides the rows after it.
+- An apostrophe is never a quotation mark. A vowel with any accent can follow a glottal stop.
 - A failed save is shown and retried. If it still fails at the end, the decisions are printed.
 - A save fails if decisions.json is there and isn't, byte for byte, what this run last read or wrote.
   It's retried like any other, so it goes through if that file is moved away or put back as it was.

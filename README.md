@@ -31,6 +31,12 @@ it, can't be noticed in time, so volunteers should take turns.
 as a glottal stop, so put speech in double quotes. Spreadsheets tend to drop a plain `'` from the
 start of a cell, so type `ʻ` there.
 
+The program refuses to start if a Samoan cell or the starting words have a damaged mark, and names
+every such line. That's a question mark directly before a letter or a glottal stop, as in `va?a`, or
+a glottal stop that isn't directly before a vowel, as in `ʻ ava`. Translations and sentences that are
+already in decisions.json aren't checked. `tam?` at the end of a word, `tama:` and `tama^` still read
+as punctuation, and a mark that's simply missing can't be noticed.
+
 ## Keys
 | Key | Does |
 |-|-|
@@ -75,8 +81,8 @@ Proved:
 Only tested:
 - Text with any other character, such as a curly apostrophe or a length mark that's typed after its
   vowel.
-- Reading your two files, and that the Samoan which the program holds is what you typed, with its
-  spaces tidied.
+- Reading your two files, refusing damaged marks, and that the Samoan which the program holds is what
+  you typed, with its spaces tidied.
 - Finding the unlocks and revisits, breaking ties, the words needed, and writing the chosen
   sentences into lessons.txt. Each is compared with a slow, plain model on random courses.
 - The screen, what each key does, and undo. That includes putting an accepted sentence at the place

@@ -1,5 +1,5 @@
 fn complaint(sheet: Str) -> Text {
-  _ = parse(sheet) catch e { return e.message }
+  _ = parse(sheet) catch e { return e.messages.join("\n") }
   "none"
 }
 
@@ -20,6 +20,26 @@ test "a bad sheet is refused, with the place to look" {
     == "line 3: the sentence has no translation"
   expect complaint("samoan,translation\n?,Yes.\n") == "line 2: the sentence has no words"
   expect complaint("samoan,translation\nIoe, sau.,Yes.\n").starts_with("line 2: ")
+}
+
+fn named_lines(bad: BadLines) -> List<Text> {
+  bad.messages.map(message => Text(message.cut(':').0))
+}
+
+test "another bad row doesn't hide a damaged mark" {
+  sheet =
+    "samoan,translation\nva?a,Boat.\nIoe.,\n\n\"le\nʻ ava\",Kava.\ntama',Boy.\nIoe, sau.,Yes.\n"
+  expect parse(sheet) fails BadLines { .. }
+  _ = parse(sheet) catch bad {
+    expect named_lines(bad) == ["line 2", "line 3", "line 5", "line 7", "line 8"]
+  }
+}
+
+test "each damaged line of the starting words is named" {
+  expect starting_words("'O\r\nle ai?") == Set.of(spelling.words("ʻo le ai"))
+  text = "ʻo le\r\nva?a t?ma\n\nʻ\nava"
+  expect starting_words(text) fails BadLines { .. }
+  _ = starting_words(text) catch bad { expect named_lines(bad) == ["line 2", "line 4"] }
 }
 
 // A syllable as a volunteer might type it, and what it stands for.

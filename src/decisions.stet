@@ -1,7 +1,6 @@
 // The saved form of the speaker's decisions. It holds each sentence whole, so that a later edit to
 // the spreadsheet can't change what was approved. Words and flags are worked out again on loading.
 import json { Json }
-import ./contributions { Unreadable }
 import ./course { Course, Pile, reserved_among }
 import ./sentence { Sentence }
 import ./spelling { Word }
@@ -16,6 +15,8 @@ data Decisions {
 }
 
 Decisions is Json { is_saved = true }
+
+pub data Unreadable { message: Text }
 
 // `taken_out` has the sentences that were saved as accepted, though their Samoan is respectful.
 pub data Resumed { course: Course, taken_out: List<Sentence> = [] }

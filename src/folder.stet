@@ -1,10 +1,11 @@
 // The files in a course's folder. Volunteers write the first two, and the program the others.
 import io
-import ./contributions
+import ./contributions { BadLines }
 import ./course { Course }
 import ./decisions { Resumed }
 import ./report
-import ./spelling
+import ./sentence { Sentence }
+import ./spelling { Word }
 
 const sentences_file = "sentences.csv"
 const starting_file = "starting-words.txt"
@@ -36,12 +37,7 @@ pub fn load(folder: Path) -> (Resumed, OwnDecisions) {
 }
 
 fn read_course(folder: Path) -> (Resumed, OwnDecisions) {
-  sheet = io.read_text("{folder}/{sentences_file}")
-  contributed = contributions.parse(sheet) catch e {
-    fail Failure { message: "{sentences_file}: {e.message}" }
-  }
-
-  starting = Set.of(spelling.words(io.read_text("{folder}/{starting_file}")))
+  (starting, contributed) = read_contributions(folder)
   saved = io.read("{folder}/{decisions_file}") catch io.Error { reason: :missing, .. } {
     fresh = Course.new(starting, contributed)
     refuse_other_lessons(folder, fresh)
@@ -53,6 +49,28 @@ fn read_course(folder: Path) -> (Resumed, OwnDecisions) {
   }
 
   (resumed, OwnDecisions { latest: saved })
+}
+
+// This names the bad lines of both files in one go.
+fn read_contributions(folder: Path) -> (Set<Word>, List<Sentence>) {
+  var messages = List<Text>()
+  contributed = contributions.parse(io.read_text("{folder}/{sentences_file}")) catch BadLines(bad) {
+    messages.extend(bad.messages.map(message => "{sentences_file}: {message}"))
+    []
+  }
+
+  text = io.read_text("{folder}/{starting_file}") catch e {
+    if messages.is_empty() { fail e }
+    fail BadLines { messages }
+  }
+
+  starting = contributions.starting_words(text) catch bad {
+    messages.extend(bad.messages.map(message => "{starting_file}: {message}"))
+    Set()
+  }
+
+  if not messages.is_empty() { fail BadLines { messages } }
+  (starting, contributed)
 }
 
 // Lessons with no decisions behind them are someone's own, or the last copy of a course.

@@ -2,13 +2,13 @@
 //
 // Puts the sentences in a course's folder in teaching order, as a fluent speaker reviews them.
 import cli
-import io
 import screen_io { ScreenIo }
 import system
 import terminal
 import extra/term_ui as ui
 import extra/tui { Style }
 import ./app { App }
+import ./contributions { BadLines }
 import ./decisions
 import ./folder { Failure, OwnDecisions }
 import ./view
@@ -96,10 +96,17 @@ fn run(path: Path) -> ui.Ending {
   ending
 }
 
+fn complain(message: Str) { Log.line("one-new-word: {system.unquoted_line(message)}") }
+
 fn main() -> u8 {
   options = cli.read<Options>("one-new-word") catch e { return cli.report(e) }
   ending = run(options.folder.path()) catch failure {
-    return io.report(1, "one-new-word: {system.unquoted_line(failure.message)}")
+    match failure {
+      Failure(one) => complain(one.message)
+      BadLines(bad) => for message in bad.messages { complain(message) }
+    }
+
+    return 1
   }
 
   match ending {

@@ -409,3 +409,13 @@ test "every line with a damaged mark is named, and nothing is written" with scen
     expect refused_lines() == ["starting-words.txt: line 1"]
   })
 }
+
+test "questions, translations and saved decisions aren't refused as damaged" with scenarios {
+  question = "'O ai? ‘O le tama.,Who?It's the boys' friend."
+  with_rows([question, "ʻO le ʻĀiga: ʻo le tamā.,The family: the father."], () => {
+    write_file("course/decisions.json", saved_decisions(["ʻO le ʻ ava.,The kava."]))
+    quit(open_course())
+    expect file("lessons.txt")
+      == "Lesson 1\n========\n\nʻO le ʻ ava.\n    The kava.\n    New: ava\n"
+  })
+}

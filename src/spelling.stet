@@ -6,7 +6,7 @@ import unicode
 // A word in its standard spelling, in lower case.
 pub type Word = Text
 
-const glottal_stop: Char = '\u{2bb}'
+pub const glottal_stop: Char = '\u{2bb}'
 const length_mark: Char = '\u{304}'
 const zero_width_space: Char = '\u{200b}'
 

@@ -1,0 +1,24 @@
+test "each damaged word is quoted as it was typed, with what to fix" {
+  expect what_to_fix("?O le va?a.")
+    == "in “?O” and “va?a.”, type the letter or mark that the ? replaced, or put a space after the ?"
+  expect what_to_fix("'Sau le tama'")
+    == "in “'Sau” and “tama'”, put each glottal stop directly before a vowel, and speech in double quotes"
+  expect (what_to_fix("t?ma’") else "").count("“t?ma’”") == 2
+}
+
+test "a question mark can't be directly before a letter or a glottal stop" {
+  expect what_to_fix("ai?{each("a", "T", "ā", "ʻo", "'o", "‘o", "?a", "\u{ad}a")}") is not none
+  expect what_to_fix("ai?{each("", " a", "\na", "\u{a0}ʻo", "?", "!", "”", "2")}") is none
+}
+
+test "a glottal stop, however it's typed, has to be directly before a vowel" {
+  mark = each("ʻ", "'", "‘", "’", "`", "´", "ʼ", "＇", "Ꞌ")
+  for vowel in "aeiouAEIOUāēīōūĀĒĪŌŪâÉ".chars { expect what_to_fix("{mark}{vowel}") is none }
+  for rest in ["", " a", "\na", "\u{200b}a", "ta", "ya", ".", "-a", "ʻa", "\u{304}a"] {
+    expect what_to_fix("a{mark}{rest}") is not none
+  }
+}
+
+test "a mark that's lost from the end of a word can't be noticed" {
+  expect what_to_fix("tam? tama: tama^") is none
+}
