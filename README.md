@@ -75,6 +75,9 @@ Proved:
   word at the place where it would go. Every such sentence that fits at the end is offered, and so is
   every repair, ahead of the first flagged sentence that it helps. None is offered twice. Repairs
   come first, and the rest go by the score of the unlocks and revisits that were found.
+- **Saving.** No file is written until a check has found decisions.json missing, or holding what the
+  program keeps as its own. That it checks the right file, and keeps the right contents, is only
+  tested.
 - **Leaving.** If the screen closes with decisions marked as unsaved, even because the terminal
   failed, the program either saves or prints. What it saves or prints is only tested.
 
@@ -89,7 +92,6 @@ Only tested:
   that the queue found for it, from any tab.
 - Marking a decision as unsaved, reading saved decisions back, and saving through kills, power cuts
   and a full disk.
-- Leaving alone a decisions.json that was changed elsewhere.
 
 Checked as it runs: that a decision is about one of the course's sentences and a place that exists,
-and that decisions.json lists no sentence twice.
+that undo never accepts a reserved sentence, and that decisions.json lists no sentence twice.

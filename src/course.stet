@@ -47,6 +47,18 @@ pub fn reserved_among(piles: Map<Sentence, Pile>, sentences: [Sentence]) -> Set<
 
   respectful = piles.keys().filter(saved => piles.get(saved) == :respectful)
   by_wording = respectful.group_by(saved => saved.wording)
+  prove every saved: Sentence { respectful.has(saved) == (piles.get(saved) == :respectful) }
+  prove every wording, same in by_wording {
+    every saved: Sentence {
+      same.has(saved) == (respectful.has(saved) and saved.wording == wording)
+    }
+  }
+
+  prove every one in sentences {
+    (by_wording.get(one.wording) is some(same) and same.any(saved => saved != one))
+      == is_reserved(piles, one)
+  }
+
   Set.of(sentences.filter(one => {
     by_wording.get(one.wording) is some(same) and same.any(saved => saved != one)
   }))

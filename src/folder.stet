@@ -83,6 +83,11 @@ fn refuse_other_lessons(folder: Path, fresh: Course) {
 // The lock doesn't reach other computers, so in a synced folder their decisions can arrive at any
 // time. Returns the file's contents, or none if it's missing.
 fn refuse_other_decisions(folder: Path, own: OwnDecisions) -> List<u8>? {
+  claim if succeeds {
+    (any io.read(_, _) returned contents { own.latest == contents or own.attempted == contents })
+      or any io.read(_, _) failed e { e.reason is :missing }
+  }
+
   found = io.read("{folder}/{decisions_file}") catch e {
     if e.reason is :missing { return none }
     fail file_failure(e)
@@ -93,6 +98,9 @@ fn refuse_other_decisions(folder: Path, own: OwnDecisions) -> List<u8>? {
 }
 
 pub fn save(folder: Path, course: Course, edit own: OwnDecisions) {
+  claim before io.save(_, _, _) { refuse_other_decisions returned _ }
+  claim never uses files except [files.read, io.save]
+
   contents = decisions.encode(course).into_bytes()
   if refuse_other_decisions(folder, own) is some(found) { own.latest = found }
   own.attempted = contents
@@ -102,6 +110,8 @@ pub fn save(folder: Path, course: Course, edit own: OwnDecisions) {
 }
 
 pub fn write_reports(folder: Path, course: Course, own: OwnDecisions) {
+  claim before io.save(_, _, _) { refuse_other_decisions returned _ }
+
   _ = refuse_other_decisions(folder, own)
   write_report("{folder}/{lessons_file}", report.lessons(course))
   write_report("{folder}/{words_file}", report.words_needed(course))
