@@ -47,7 +47,6 @@ pub fn reserved_among(piles: Map<Sentence, Pile>, sentences: [Sentence]) -> Set<
 
   respectful = piles.keys().filter(saved => piles.get(saved) == :respectful)
   by_wording = respectful.group_by(saved => saved.wording)
-  prove every saved: Sentence { respectful.has(saved) == (piles.get(saved) == :respectful) }
   prove every wording, same in by_wording {
     every saved: Sentence {
       same.has(saved) == (respectful.has(saved) and saved.wording == wording)
@@ -223,6 +222,14 @@ pub fn Course.set_status(edit self, sentence: Sentence, status: Status) {
   }
 
   prove accepted.all_distinct(one => one)
+
+  // A save has displaced its own Samoan, and a sentence that's accepted isn't reserved.
+  prove every one in accepted {
+    every saved, pile in @piles {
+      if pile is :respectful { one.wording != saved.wording }
+    }
+  }
+
   @order = Order.new(@order.starting, accepted)
   proof same_start_flags_nothing(old @order, @order, if status is :accepted(_) { 0 } else { ahead })
 }
