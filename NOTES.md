@@ -1,23 +1,11 @@
 # Notes
 
 ## Open questions
-- **Should the speaker be told when an accepted sentence's row is edited or deleted?** Taken as no.
-  If *tama* is corrected to *tamā* in the sheet, the lessons keep *tama* until that sentence is
-  removed. The Lessons tab could mark sentences that are no longer in the sheet.
-- **Does the one-word rule cover the unit on respectful speech?** Taken as no, since those sentences
-  are saved and not accepted. The unit follows the lessons, and names each sentence's untaught words.
-- **Does a flagged sentence still teach its words?** Taken as no. It keeps its place but is left out
-  of the lessons, so sentences that relied on it may be flagged too.
-- **Is other punctuation ever typed for a length mark, as in `tama:` or `tama^`?** Taken as no, so
-  those read as *tama*, and `ta:ma` as two words. A macron or an overline after a vowel is a length
-  mark.
-- **Which decision stands if two decided sentences turn out to be one?** That can happen when a new
-  version reads one more look-alike as a mark. Taken as the speaker's choice: the course doesn't
-  open until one of the two is deleted from decisions.json. The program could keep the accepted one.
-- **How many examples does a word need?** Taken as three.
-- **Does a word need examples if it's only in rejected or respectful sentences?** Taken as no, since
-  it may be misspelled or not meant for the lessons. So rejecting a word's only sentence takes it off
-  the words needed.
+- **Should a respectful sentence with damaged marks cover its corrected row?** Taken as no, since
+  that would be a guess. If "?O le maota." was saved as respectful before such rows were refused,
+  "ʻO le maota." has other words, so it's offered until it's saved too.
+- **Should `�` be refused as `?` is?** Some bad exports leave that character for a mark. Taken as
+  no, so it's punctuation, and `va�a` reads as two words.
 
 ## Rules that must always hold
 1. No sentence in the lessons has more than one word that I haven't met in the starting vocabulary
@@ -29,10 +17,14 @@
 5. A sentence that I rejected, or saved for respectful speech, is never in the ordinary lessons.
    Samoan that I saved for respectful speech is never in one under any translation.
 6. My decisions aren't lost, and if they can't be saved I'm told.
-7. Decisions that were in the folder before my save began are never overwritten, unless this run read
-   or wrote them.
+7. Decisions that were in the folder before my save began are never overwritten, unless this run
+   read or wrote them.
 
 ## Other rules
+- The one-word rule doesn't cover the unit on respectful speech. That unit follows the lessons, and
+  names each sentence's untaught words.
+- A flagged sentence keeps its place but teaches nothing, so those that relied on it may be flagged
+  too.
 - An offer scores two points for each word that it unlocks, and one for each neglected word in it. A
   tie goes to the sentence with fewer different words, and then to the earlier row.
 - A word unlocks another if that can't be taught now, but could be straight after it.
@@ -43,14 +35,22 @@
   sentence later, remove it and accept it again.
 - Repairs aren't scored. The one for the earliest flag comes first, and then the earlier row.
 - Capitals don't distinguish words. A hyphen separates them, names are words, and numerals aren't.
-- An example is usable if it's accepted or waiting, and some order reaches it one new word at a time.
-  The same words in the same order count once. Starting words need no examples.
-- A sentence is its Samoan and its translation together. Repeated rows count once. An edited row is a
-  new sentence, and a decided one stays in the course even if its row is deleted. If it's then
+- A macron or an overline after a vowel is a length mark. No other punctuation is, so `ta:ma` is two
+  words.
+- A word that's only in rejected or respectful sentences needs no examples, so rejecting a word's
+  only sentence takes it off the words needed.
+- An example is usable if it's accepted or waiting, and some order reaches it one new word at a
+  time. The same words in the same order count once. Starting words need no examples.
+- A sentence is its Samoan and its translation together. Repeated rows count once. An edited row is
+  a new sentence, and a decided one stays in the course even if its row is deleted. If it's then
   removed, it waits only until the program closes.
+- The speaker isn't told when an accepted sentence's row is edited or deleted. The lessons keep the
+  old text until that sentence is removed.
+- If two decided sentences turn out to be one, as when a new version reads one more look-alike as a
+  mark, the course doesn't open until the speaker deletes one of them from decisions.json.
 - A reserved sentence unlocks nothing, is unlocked by nothing, and is no example of its words. It
-  stays on its tab, even if that's Respectful, and can be saved or rejected. Accepting it is refused,
-  with the reason.
+  stays on its tab, even if that's Respectful, and can be saved or rejected. Accepting it is
+  refused, with the reason.
 - A rejection covers just that sentence, since its translation may have been the reason.
 - A decisions.json with an accepted sentence that's reserved opens with that one taken out, and the
   screen says so. That can't be undone, and it's saved with the next decision.
@@ -62,6 +62,7 @@
   break in the CSV itself, such as a row with too many cells, hides the rows after it.
 - An apostrophe is never a quotation mark. A vowel with any accent can follow a glottal stop.
 - A failed save is shown and retried. If it still fails at the end, the decisions are printed.
-- A save fails if decisions.json is there and isn't, byte for byte, what this run last read or wrote.
-  It's retried like any other, so it goes through if that file is moved away or put back as it was.
+- A save fails if decisions.json is there and isn't, byte for byte, what this run last read or
+  wrote. It's retried like any other, so it goes through if that file is moved away or put back as
+  it was.
 - Undo goes back as far as the start of this run.

@@ -33,9 +33,9 @@ start of a cell, so type `ʻ` there.
 
 The program refuses to start if a Samoan cell or the starting words have a damaged mark, and names
 every such line. That's a question mark directly before a letter or a glottal stop, as in `va?a`, or
-a glottal stop that isn't directly before a vowel, as in `ʻ ava`. Translations and sentences that are
-already in decisions.json aren't checked. `tam?` at the end of a word, `tama:` and `tama^` still read
-as punctuation, and a mark that's simply missing can't be noticed.
+a glottal stop that isn't directly before a vowel, as in `ʻ ava`. Translations and sentences that
+are already in decisions.json aren't checked. `tam?` at the end of a word, `tama:` and `tama^` still
+read as punctuation, and a mark that's simply missing can't be noticed.
 
 ## Keys
 | Key | Does |
@@ -66,14 +66,14 @@ Proved:
   The chosen sentences are all the unflagged ones, in the accepted order.
 - **Flags.** An accepted sentence is flagged exactly when it has two or more new words. Removing a
   sentence flags none ahead of it, and accepting one flags none at all.
-- **Decisions.** A sentence can be accepted exactly when it has at most one new word, and is
-  neither reserved nor accepted already. Deciding about one sentence leaves the others in their order
-  and their piles, except that saving it as respectful takes out all those with the same Samoan. A
+- **Decisions.** A sentence can be accepted exactly when it has at most one new word, and is neither
+  reserved nor accepted already. Deciding about one sentence leaves the others in their order and
+  their piles, except that saving it as respectful takes out all those with the same Samoan. A
   rejected or respectful sentence is never among the accepted ones, and nor is the Samoan of a
   respectful one.
 - **The queue.** Every offer is a waiting sentence that isn't reserved, with exactly one unfamiliar
-  word at the place where it would go. Every such sentence that fits at the end is offered, and so is
-  every repair, ahead of the first flagged sentence that it helps. None is offered twice. Repairs
+  word at the place where it would go. Every such sentence that fits at the end is offered, and so
+  is every repair, ahead of the first flagged sentence that it helps. None is offered twice. Repairs
   come first, and the rest go by the score of the unlocks and revisits that were found.
 - **Saving.** No file is written until a check has found decisions.json missing, or holding what the
   program keeps as its own. That it checks the right file, and keeps the right contents, is only
@@ -84,8 +84,8 @@ Proved:
 Only tested:
 - Text with any other character, such as a curly apostrophe or a length mark that's typed after its
   vowel.
-- Reading your two files, refusing damaged marks, and that the Samoan which the program holds is what
-  you typed, with its spaces tidied.
+- Reading your two files, refusing damaged marks, and that the Samoan which the program holds is
+  what you typed, with its spaces tidied.
 - Finding the unlocks and revisits, breaking ties, the words needed, and writing the chosen
   sentences into lessons.txt. Each is compared with a slow, plain model on random courses.
 - The screen, what each key does, and undo. That includes putting an accepted sentence at the place
