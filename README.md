@@ -75,8 +75,8 @@ Proved:
   word at the place where it would go. Every such sentence that fits at the end is offered, and so
   is every repair, ahead of the first flagged sentence that it helps. None is offered twice. Repairs
   come first, and the rest go by the score of the unlocks and revisits that were found.
-- **Saving.** No file is written until a check has found decisions.json missing, or holding what the
-  program keeps as its own. That it checks the right file, and keeps the right contents, is only
+- **Saving.** A save writes nothing until a check has found decisions.json missing, or holding what
+  the program keeps as its own. That it checks the right file, and keeps the right contents, is only
   tested.
 - **Leaving.** If the screen closes with decisions marked as unsaved, even because the terminal
   failed, the program either saves or prints. What it saves or prints is only tested.
