@@ -1,11 +1,10 @@
 # Notes
 
 ## Open questions
-- **Should a respectful sentence with damaged marks cover its corrected row?** Taken as no, since
-  that would be a guess. If "?O le maota." was saved as respectful before such rows were refused,
-  "ʻO le maota." has other words, so it's offered until it's saved too.
-- **Should `�` be refused as `?` is?** Some bad exports leave that character for a mark. Taken as
-  no, so it's punctuation, and `va�a` reads as two words.
+- **Should a damaged row be read as its correction?** Taken as no. If "?O le maota." was corrected
+  in the program and that row returns to the sheet, it stops the program like any damaged row.
+- **Should `e` work on the words needed?** Taken as yes, since a typo often shows up there as a rare
+  word. It opens the example sentence that's shown.
 
 ## Rules that must always hold
 1. No sentence in the lessons has more than one word that I haven't met in the starting vocabulary
@@ -15,10 +14,13 @@
    other is.
 4. Every sentence that the queue offers me has exactly one unfamiliar word.
 5. A sentence that I rejected, or saved for respectful speech, is never in the ordinary lessons.
-   Samoan that I saved for respectful speech is never in one under any translation.
+   The Samoan of a respectful sentence, as last corrected, is never in one under any translation.
 6. My decisions aren't lost, and if they can't be saved I'm told.
 7. Decisions that were in the folder before my save began are never overwritten, unless this run
    read or wrote them.
+8. Text that I corrected never comes back, on any tab or in the lessons, unless I undo that or
+   correct it back.
+9. A correction never reorders the lessons, and correcting only a translation changes no flag.
 
 ## Other rules
 - The one-word rule doesn't cover the unit on respectful speech. That unit follows the lessons, and
@@ -42,10 +44,21 @@
 - An example is usable if it's accepted or waiting, and some order reaches it one new word at a
   time. The same words in the same order count once. Starting words need no examples.
 - A sentence is its Samoan and its translation together. Repeated rows count once. An edited row is
-  a new sentence, and a decided one stays in the course even if its row is deleted. If it's then
-  removed, it waits only until the program closes.
-- The speaker isn't told when an accepted sentence's row is edited or deleted. The lessons keep the
-  old text until that sentence is removed.
+  a new sentence, unless it has the latest or an earlier text of a corrected one. A decided sentence
+  stays in the course even if its row is deleted. If it's then removed, it waits, unmarked, only
+  until the program closes.
+- A correction is remembered even after its sentence has gone with its rows. So its earlier texts
+  are still refused for other sentences, and a row that brings one back is read as the latest.
+- When two sentences become one, it has the earlier texts of both. The respectful and rejected
+  sentences are in the order of their first rows, so it may move up among them.
+- Typing that's tidied back to the same text is no correction, and leaves nothing to undo.
+- A sentence that was saved with damaged marks needs them mended in any correction, even of its
+  translation. If it's respectful, it doesn't cover its corrected row until then.
+- After a correction, the sentence stays selected if it's still on that tab, even in the queue.
+- In the editor, a pasted `=`, or one that isn't typed after a plain vowel, stays as it is.
+- The editor shows the new words and flags even of text that Enter would refuse, if it has words.
+- rows-to-fix.txt gives a row's text as it's read, with its marks and spaces tidied.
+- `�` anywhere in a Samoan cell or the starting words is a damaged mark.
 - If two decided sentences turn out to be one, as when a new version reads one more look-alike as a
   mark, the course doesn't open until the speaker deletes one of them from decisions.json.
 - A reserved sentence unlocks nothing, is unlocked by nothing, and is no example of its words. It
