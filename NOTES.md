@@ -58,7 +58,6 @@
 - In the editor, a pasted `=`, or one that isn't typed after a plain vowel, stays as it is.
 - The editor shows the new words and flags even of text that Enter would refuse, if it has words.
 - rows-to-fix.txt gives a row's text as it's read, with its marks and spaces tidied.
-- `�` anywhere in a Samoan cell or the starting words is a damaged mark.
 - If two decided sentences turn out to be one, as when a new version reads one more look-alike as a
   mark, the course doesn't open until the speaker deletes one of them from decisions.json.
 - A reserved sentence unlocks nothing, is unlocked by nothing, and is no example of its words. It

@@ -32,10 +32,10 @@ as a glottal stop, so put speech in double quotes. Spreadsheets tend to drop a p
 start of a cell, so type `ʻ` there.
 
 The program refuses to start if a Samoan cell or the starting words have a damaged mark, and names
-every such line. That's a question mark directly before a letter or a glottal stop, as in `va?a`, or
-a glottal stop that isn't directly before a vowel, as in `ʻ ava`. Translations and sentences that
-are already in decisions.json aren't checked. `tam?` at the end of a word, `tama:` and `tama^` still
-read as punctuation, and a mark that's simply missing can't be noticed.
+every such line. That's a question mark directly before a letter or a glottal stop, as in `va?a`, a
+glottal stop that isn't directly before a vowel, as in `ʻ ava`, or a `�` anywhere. Translations and
+sentences that are already in decisions.json aren't checked. `tam?` at the end of a word, `tama:`
+and `tama^` still read as punctuation, and a mark that's simply missing can't be noticed.
 
 ## Keys
 | Key | Does |

@@ -4,6 +4,7 @@ import ./spelling { glottal_stop }
 
 table Damage         | remedy: Str {
   lost_mark          | "type the letter or mark that the ? replaced, or put a space after the ?"
+  unreadable_mark    | "type the letter or mark that the \u{fffd} replaced"
   stray_glottal_stop | "put each glottal stop directly before a vowel, and speech in double quotes"
 }
 
@@ -33,6 +34,7 @@ fn has_damage(text: Str, damage: Damage) -> Bool {
 // Unicode classes the glottal stop as a letter.
 fn damage_at(char: Char, next: Char) -> Damage? {
   if char == '?' and unicode.is_letter(next) { return :lost_mark }
+  if char == '\u{fffd}' { return :unreadable_mark }
   if char == glottal_stop and not is_vowel(next) { :stray_glottal_stop } else { none }
 }
 

@@ -11,6 +11,11 @@ test "a question mark can't be directly before a letter or a glottal stop" {
   expect what_to_fix("ai?{each("", " a", "\na", "\u{a0}ʻo", "?", "!", "”", "2")}") is none
 }
 
+test "a replacement character is damage wherever it is" {
+  part = each("�ava", "va�a", "tam�", "�", "“�”", "1�2")
+  expect what_to_fix("le {part} fou") == "in “{part}”, type the letter or mark that the � replaced"
+}
+
 test "a glottal stop, however it's typed, has to be directly before a vowel" {
   mark = each("ʻ", "'", "‘", "’", "`", "´", "ʼ", "＇", "Ꞌ")
   for vowel in "aeiouAEIOUāēīōūĀĒĪŌŪâÉ".chars { expect what_to_fix("{mark}{vowel}") is none }

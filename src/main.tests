@@ -410,6 +410,14 @@ test "every line with a damaged mark is named, and nothing is written" with scen
   })
 }
 
+test "a replacement character is refused in Samoan, but not in a translation" with scenarios {
+  with_rows(["ʻO le �ava.,The kava.", "ʻO le tama.,The boy�s."], () => {
+    expect refused_lines() == ["sentences.csv: line 2"]
+    write_file("course/starting-words.txt", "ʻo le\ntam�")
+    expect refused_lines() == ["sentences.csv: line 2", "starting-words.txt: line 2"]
+  })
+}
+
 test "questions, translations and saved decisions aren't refused as damaged" with scenarios {
   question = "'O ai? ‘O le tama.,Who?It's the boys' friend."
   with_rows([question, "ʻO le ʻĀiga: ʻo le tamā.,The family: the father."], () => {
