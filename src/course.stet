@@ -1,4 +1,6 @@
 // All the contributed sentences, and what the speaker has decided about each.
+part correction
+
 import ./order { Order, inserting_flags_nothing, same_start_flags_nothing }
 import ./sentence { Sentence }
 import ./spelling { Word }
@@ -8,11 +10,13 @@ pub type Pile = rejected | respectful
 
 pub type Status = waiting | accepted(place: Size) | set_aside(Pile)
 
-// `sentences` is in the order that they were contributed.
+// `sentences` is in the order that they were contributed. `corrections` leads from each earlier
+// text of a corrected sentence to its latest.
 pub type Course {
   pub readonly sentences: Set<Sentence>,
   pub readonly order: Order,
   pub readonly piles: Map<Sentence, Pile>,
+  pub readonly corrections: Map<Sentence, Sentence> = Map(),
 }
   // A sentence that's rejected, or saved for respectful speech, is never in the lessons.
   claim every step in @order.steps { not @piles.has(step.sentence) }
@@ -30,6 +34,10 @@ pub type Course {
   // Every decided sentence is in `sentences`, which is what the piles are listed and saved from.
   claim every step in @order.steps { @sentences.has(step.sentence) }
   claim every sentence, _ in @piles { @sentences.has(sentence) }
+
+  // Text that was corrected is no sentence of the course, and no row is read as it.
+  claim every earlier, _ in @corrections { not @sentences.has(earlier) }
+  claim every _, current in @corrections { not @corrections.has(current) }
 
 pub type Refusal = already_accepted | reserved | too_many_new(List<Word>)
 

@@ -1,0 +1,97 @@
+// Gives a sentence new text, and leaves it where it stands in the course.
+part of course
+
+// Why a sentence can't have some text. `retired` holds the sentence that was corrected from it.
+pub type Objection = retired(Sentence) | both_decided(other: Status) | respectful
+
+pub fn Course.correct(edit self, sentence: Sentence, text: Sentence) {
+  require @sentences.has(sentence), text != sentence
+  claim fails
+    == (((old @corrections).get(text) is some(owner) and owner != sentence)
+      or ((old self).is_decided(sentence) and (old self).is_decided(text))
+      or ((old self).is_accepted(sentence) and is_reserved(old @piles, text)))
+  claim if fails { identical(self, old self) }
+
+  // The new text takes the place of the old, and no other sentence comes or goes.
+  claim if succeeds {
+    every one: Sentence {
+      @sentences.has(one) == (one == text or (one != sentence and (old @sentences).has(one)))
+    }
+  }
+
+  // The lessons keep their order, and lose only Samoan that's now respectful.
+  spec before = (old @order).sentences()
+  spec pile = (old @piles).get(sentence)
+  claim @order.starting == old @order.starting
+  claim if succeeds {
+    @order.sentences()
+      == if pile == :respectful {
+        before.filter(one => one.wording != text.wording)
+      } else {
+        before.map(one => if one == sentence { text } else { one })
+      }
+  }
+
+  claim if succeeds {
+    @piles.get(text) == if pile is none { (old @piles).get(text) } else { pile }
+  }
+
+  claim every other: Sentence {
+    other == sentence or other == text or @piles.get(other) == (old @piles).get(other)
+  }
+
+  // All of its earlier texts are now read as the new one, and other text is read as it was.
+  claim if succeeds {
+    every one: Sentence {
+      latest(@corrections, one)
+        == if latest(old @corrections, one) == sentence {
+          text
+        } else {
+          latest(old @corrections, one)
+        }
+    }
+  }
+
+  if @objection(sentence, text) is some(objection) { fail objection }
+  @order = @order_if_corrected(sentence, text)
+  if @piles.swap_remove(sentence) is some(its_pile) { @piles[text] = its_pile }
+
+  // If the text was there already, the set keeps the earlier of the two.
+  @sentences = Set.of(@sentences.map(one => if one == sentence { text } else { one }))
+  _ = @corrections.swap_remove(text)
+  for _, edit current in @corrections {
+    if current == sentence { current = text }
+  }
+
+  @corrections[sentence] = text
+}
+
+fn Course.objection(self, sentence: Sentence, text: Sentence) -> Objection? {
+  if @corrections.get(text) is some(owner) and owner != sentence { return :retired(owner) }
+  (own, other) = (@status(sentence), @status(text))
+  if own is not :waiting and other is not :waiting { return :both_decided(other) }
+  if own is :accepted(_) and reserved_among(@piles, [text]).has(text) { :respectful } else { none }
+}
+
+pub fn Course.order_if_corrected(self, sentence: Sentence, text: Sentence) -> Order {
+  accepted = if @piles.get(sentence) == :respectful {
+    @order.sentences().filter(one => one.wording != text.wording)
+  } else {
+    @order.sentences().map(one => if one == sentence { text } else { one })
+  }
+
+  Order.new(@order.starting, accepted)
+}
+
+// Returns the sentence that a row with this text stands for.
+pub fn latest(corrections: Map<Sentence, Sentence>, text: Sentence) -> Sentence {
+  corrections.get(text) else text
+}
+
+spec fn Course.is_accepted(self, sentence: Sentence) -> Bool {
+  any step in @order.steps { step.sentence == sentence }
+}
+
+spec fn Course.is_decided(self, sentence: Sentence) -> Bool {
+  @is_accepted(sentence) or @piles.has(sentence)
+}
