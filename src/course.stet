@@ -72,27 +72,32 @@ pub fn reserved_among(piles: Map<Sentence, Pile>, sentences: [Sentence]) -> Set<
 }
 
 pub fn Course.new(starting: Set<Word>, contributed: [Sentence]) -> Course {
-  Course.resume(starting, contributed, [], Map())
+  Course.resume(starting, contributed, [], Map(), Map())
 }
 
 // A sentence that's been decided stays in the course, even if it's no longer contributed. An
-// accepted one that's reserved waits again.
+// accepted one that's reserved waits again. A contribution that was corrected has its latest text.
 pub fn Course.resume(
   starting: Set<Word>,
   contributed: [Sentence],
   accepted: [Sentence],
   piles: Map<Sentence, Pile>,
+  corrections: Map<Sentence, Sentence>,
 ) -> Course {
-  require every sentence in accepted { not piles.has(sentence) }
+  require every sentence in accepted { not piles.has(sentence) and not corrections.has(sentence) }
+  require every sentence, _ in piles { not corrections.has(sentence) }
+  require every _, current in corrections { not corrections.has(current) }
   proved require accepted.all_distinct(sentence => sentence)
   claim result.order.starting == starting and result.piles == piles
+  claim result.corrections == corrections
   claim result.order.sentences() == accepted.filter(sentence => not is_reserved(piles, sentence))
-  claim every sentence in contributed + accepted { result.sentences.has(sentence) }
+  claim every sentence in accepted { result.sentences.has(sentence) }
+  claim every text in contributed { result.sentences.has(latest(corrections, text)) }
 
-  sentences = Set.of(contributed + accepted + piles.keys())
+  sentences = Set.of(contributed.map(text => latest(corrections, text)) + accepted + piles.keys())
   reserved = reserved_among(piles, accepted)
   kept = accepted.filter(sentence => not reserved.has(sentence))
-  Course { sentences, order: Order.new(starting, kept), piles }
+  Course { sentences, order: Order.new(starting, kept), piles, corrections }
 }
 
 pub fn Course.status(self, sentence: Sentence) -> Status {
@@ -151,6 +156,7 @@ pub fn Course.accept(edit self, sentence: Sentence, place: Size) {
   }
 
   claim @order.starting == old @order.starting and identical(@sentences, old @sentences)
+  claim identical(@corrections, old @corrections)
   claim every other: Sentence {
     other == sentence or @piles.get(other) == (old @piles).get(other)
   }
@@ -200,6 +206,7 @@ pub fn Course.set_status(edit self, sentence: Sentence, status: Status) {
     }
 
   claim @order.starting == old @order.starting and identical(@sentences, old @sentences)
+  claim identical(@corrections, old @corrections)
   claim if status is :set_aside(pile) {
     @piles.get(sentence) == pile
   } else {

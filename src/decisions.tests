@@ -36,3 +36,58 @@ test "damaged or contradictory decisions are refused" {
   )
   expect decode(saved, vocabulary("le"), []) fails Unreadable { .. }
 }
+
+test "a corrected course reads back as it was, from the same rows" (
+  choices: List<(Drawn, Pile?)>,
+  corrections: List<(u8, Drawn)>,
+) {
+  contributed = choices.map(((drawn, _)) => drawn.sentence()) + [said("le")]
+  var course = Course.new(vocabulary("le"), contributed)
+  course.set_status(said("le"), :accepted(0))
+  for (drawn, pile) in choices {
+    if pile is some(to) { course.set_status(drawn.sentence(), :set_aside(to)) }
+  }
+
+  for (row, drawn) in corrections {
+    sentence = course.sentences.keys()[row % course.sentences.size]
+    if drawn.sentence() != sentence {
+      course.correct(sentence, drawn.sentence()) catch _ {}
+    }
+  }
+
+  resumed = decode(encode(course), vocabulary("le"), contributed)
+  expect resumed == Resumed { course }
+  expect resumed.course.sentences.keys() == course.sentences.keys()
+}
+
+test "a corrected sentence that only waits goes with its rows, and comes back corrected" {
+  var before = course_of([], ["le fael"])
+  before.correct(said("le fael"), said("le fale"))
+  without_row = decode(encode(before), vocabulary("le"), []).course
+  expect without_row.sentences.is_empty()
+  expect decode(encode(without_row), vocabulary("le"), [said("le fael")]).course == before
+}
+
+fn saved_boy(translation: Str) -> Text {
+  "\{\"samoan\":\"tama\",\"translation\":\"{translation}\"}"
+}
+
+test "corrections that contradict the decisions or each other are refused" {
+  pairs: List<(Str, Str)> = each(
+    [("boy", "lad")],
+    [("by", "by")],
+    [("by", "boy"), ("by", "lad")],
+    [("by", "bo"), ("bo", "boy")],
+    [("by", "")],
+  )
+  corrections = pairs
+    .map(((from, to)) => "\{\"earlier\":{saved_boy(from)},\"latest\":{saved_boy(to)}}")
+    .join(",")
+  decided = "\"accepted\":[],\"respectful\":[],\"rejected\":[{saved_boy("boy")}]"
+  expect decode("\{{decided},\"corrections\":[]}", vocabulary("le"), []).course.piles.size == 1
+  expect decode(
+    "\{{decided},\"corrections\":[{corrections}]}",
+    vocabulary("le"),
+    [],
+  ) fails Unreadable { .. }
+}
