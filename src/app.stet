@@ -1,11 +1,19 @@
 // The state of the interface, and what the speaker can do to it. It knows nothing about the screen.
-import ./course { Course, Status, is_displaced }
+import ./contributions
+import ./course { Course, Objection, Overwritten, Status, is_displaced }
 import ./listing { Row, Tab }
 import ./sentence { Sentence }
 
 // What it takes to undo a decision. `taken_out` has the other sentences that it took out of the
 // lessons, with their places, in order. They go back last, so `status_before` doesn't count them.
-data Move { sentence: Sentence, status_before: Status, taken_out: List<(Sentence, Size)> = [] }
+data Move {
+  sentence: Sentence,
+  status_before: Status,
+  taken_out: List<(Sentence, Size)> = [],
+  correction: Overwritten? = none,
+}
+
+pub data NotCorrected { reason: Text }
 
 pub type App {
   pub readonly course: Course,
@@ -94,10 +102,56 @@ fn Move.before(course: Course, sentence: Sentence, status: Status) -> Move {
   move
 }
 
+// Text that's unchanged isn't checked, since it may have been saved with damaged marks.
+pub fn App.correct(edit self, sentence: Sentence, samoan: Str, translation: Str) {
+  if samoan == sentence.samoan and translation == sentence.translation { return }
+  text = contributions.read_row(samoan, translation) catch bad {
+    fail NotCorrected { reason: bad.faults.join("; ") }
+  }
+
+  if text == sentence { return }
+  status = @course.status(sentence)
+  move = Move {
+    sentence,
+    status_before: status,
+    taken_out: Move.before(@course, text, status).taken_out,
+    correction: @course.overwritten_by(sentence, text),
+  }
+
+  @course.correct(sentence, text) catch objection {
+    fail NotCorrected { reason: explain(objection) }
+  }
+
+  @note_change("Corrected: {text.samoan}", move.taken_out.map(((other, _)) => other))
+  @history.push(move)
+  if @rows.find_where(row => row.sentence() == text) is some(at) { @selected = at }
+}
+
+fn explain(objection: Objection) -> Text {
+  match objection {
+    :retired(owner) =>
+      "another sentence was corrected from that text, to “{owner.samoan}” ({owner.translation})"
+    :both_decided(other) => "that sentence is already on the {tab_of(other).title} tab"
+    :respectful => "the same Samoan is saved for respectful speech"
+  }
+}
+
+table tab_of(status: Status) -> Tab {
+  :waiting                => :waiting
+  :accepted(_)            => :lessons
+  :set_aside(:rejected)   => :rejected
+  :set_aside(:respectful) => :respectful
+}
+
 pub fn App.can_undo(self) -> Bool { not @history.is_empty() }
 
 pub fn App.undo(edit self) {
   move = @history.pop() else return
+  if move.correction is some(overwritten) {
+    if move.status_before is not :waiting { @course.set_status(overwritten.text, :waiting) }
+    @course.restore_text(overwritten)
+  }
+
   @course.set_status(move.sentence, move.status_before)
   for (other, place) in move.taken_out { @course.set_status(other, :accepted(place)) }
   @note_change("Undone: {move.sentence.samoan}")

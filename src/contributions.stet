@@ -7,6 +7,8 @@ import ./spelling { Word }
 // Each message names a line and says what's wrong with it.
 pub data BadLines { messages: List<Text> }
 
+pub data BadRow { faults: List<Text> }
+
 // One bad row refuses the whole sheet, so that nobody's sentence goes missing unnoticed.
 pub fn parse(sheet: Str) -> List<Sentence> {
   var messages = List<Text>()
@@ -27,9 +29,8 @@ fn read_rows(sheet: Str, edit messages: List<Text>) -> List<Sentence> {
   var sentences = List<Sentence>()
   while reader.next() {
     if reader.row.all(cell => cell.is_blank()) { continue }
-    check_marks(reader.row[samoan], reader.line, edit messages)
-    contributed = Sentence.new(reader.row[samoan], reader.row[translation]) catch fault {
-      messages.push("line {reader.line}: {fault.message}")
+    contributed = read_row(reader.row[samoan], reader.row[translation]) catch bad {
+      messages.extend(bad.faults.map(fault => "line {reader.line}: {fault}"))
       continue
     }
 
@@ -39,17 +40,28 @@ fn read_rows(sheet: Str, edit messages: List<Text>) -> List<Sentence> {
   sentences
 }
 
+// Tidies and checks the two cells of a row, or what a speaker typed in their place.
+pub fn read_row(samoan: Str, translation: Str) -> Sentence {
+  var faults = List<Text>()
+  if damage.what_to_fix(samoan) is some(fix) { faults.push(fix) }
+  sentence = Sentence.new(samoan, translation) catch fault {
+    fail BadRow { faults: faults + [Text(fault.message)] }
+  }
+
+  if not faults.is_empty() { fail BadRow { faults } }
+  sentence
+}
+
 fn column(names: [Text], name: Str) -> Size {
   names.find(name) else fail BadLines { messages: ["the first row has no \"{name}\" heading"] }
 }
 
 pub fn starting_words(text: Str) -> Set<Word> {
   var messages = List<Text>()
-  for at, line in text.lines() { check_marks(line, at + 1, edit messages) }
+  for at, line in text.lines() {
+    if damage.what_to_fix(line) is some(fix) { messages.push("line {at + 1}: {fix}") }
+  }
+
   if not messages.is_empty() { fail BadLines { messages } }
   Set.of(spelling.words(text))
-}
-
-fn check_marks(samoan: Str, line: Int, edit messages: List<Text>) {
-  if damage.what_to_fix(samoan) is some(fix) { messages.push("line {line}: {fix}") }
 }

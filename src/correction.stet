@@ -83,6 +83,37 @@ pub fn Course.order_if_corrected(self, sentence: Sentence, text: Sentence) -> Or
   Order.new(@order.starting, accepted)
 }
 
+// What a correction overwrites. `rows` has the sentence, and any other that already had the new
+// `text`, with their places in the course. `earlier` has the texts that it was corrected from.
+pub type Overwritten {
+  sentence: Sentence,
+  pub readonly text: Sentence,
+  rows: List<(Size, Sentence)>,
+  earlier: List<Sentence>,
+}
+
+pub fn Course.overwritten_by(self, sentence: Sentence, text: Sentence) -> Overwritten {
+  var rows = List<(Size, Sentence)>()
+  for one in [sentence, text] {
+    if @sentences.position(one) is some(row) { rows.push((row, one)) }
+  }
+
+  earlier = @corrections.filter((_, current) => current == sentence).keys()
+  Overwritten { sentence, text, rows: rows.sorted_by(((row, _)) => row), earlier }
+}
+
+// Takes back the latest correction. The sentence comes back waiting, so if it has a decision of its
+// own, remove that first and make it again afterward.
+pub fn Course.restore_text(edit self, overwritten: Overwritten) {
+  var sentences = @sentences.keys().filter(one => one != overwritten.text)
+  for (row, one) in overwritten.rows { sentences.insert(row, one) }
+
+  var corrections = copy @corrections
+  _ = corrections.swap_remove(overwritten.sentence)
+  for text in overwritten.earlier { corrections[text] = overwritten.sentence }
+  self = Course.resume(@order.starting, sentences, @order.sentences(), @piles, corrections)
+}
+
 // Returns the sentence that a row with this text stands for.
 pub fn latest(corrections: Map<Sentence, Sentence>, text: Sentence) -> Sentence {
   corrections.get(text) else text

@@ -97,7 +97,7 @@ pub fn Course.resume(
   sentences = Set.of(contributed.map(text => latest(corrections, text)) + accepted + piles.keys())
   reserved = reserved_among(piles, accepted)
   kept = accepted.filter(sentence => not reserved.has(sentence))
-  Course { sentences, order: Order.new(starting, kept), piles, corrections }
+  Course { sentences, order: Order.new(copy starting, kept), piles: copy piles, corrections }
 }
 
 pub fn Course.status(self, sentence: Sentence) -> Status {
