@@ -42,6 +42,7 @@ and `tama^` still read as punctuation, and a mark that's simply missing can't be
 |-|-|
 | `a` `r` `s` | accept, reject, or save for respectful speech |
 | `x` | remove a sentence from the lessons or a pile, so that it waits again |
+| `e` | edit a sentence's Samoan and translation |
 | `1` to `6` | show the queue, lessons, waiting, respectful or rejected sentences, or words needed |
 | `↑` `↓` `f` | choose a sentence, or go to the next flagged one |
 | `u` `?` `q` | undo, help, quit |
@@ -54,6 +55,21 @@ Two sentences have the *same Samoan* if they have the same words in the same ord
 capitals, punctuation or translations. While one is saved as respectful, the others are *reserved*:
 they're never offered, and can't be accepted. Saving it takes any accepted ones out of the lessons,
 so that they wait again, and one undo puts them back.
+
+## Correcting a sentence
+`e` opens the selected sentence in an editor. Arrows, Backspace and pasting work, and letters are
+never commands. Tab changes field, Enter confirms and Esc cancels. In the Samoan, `=` typed straight
+after a plain vowel makes it long, so `tama=` gives *tamā*. As you type, the editor shows the
+sentence's new words, and how many sentences would be flagged in all.
+
+The text is tidied and checked like a row of the sheet, and a refusal says why and keeps your
+typing. A correction is a decision, so it's saved at once, and one undo takes back all of it. The
+sentence keeps its place in the lessons, its pile, or its row's turn, and may itself be flagged.
+- An accepted sentence can't be given Samoan that's saved as respectful. A respectful one reserves
+  its new Samoan instead of its old, and takes accepted sentences out as saving does.
+- If the new text is exactly another sentence's, the two become one, with whichever decision there
+  is, or else the earlier row. If both are decided, it's refused.
+- Text that another sentence was corrected from is refused. A sentence can go back to its own.
 
 ## What's proved and what's tested
 Proved:

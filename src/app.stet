@@ -1,6 +1,7 @@
 // The state of the interface, and what the speaker can do to it. It knows nothing about the screen.
 import ./contributions
 import ./course { Course, Objection, Overwritten, Status, is_displaced }
+import ./draft { Draft }
 import ./listing { Row, Tab }
 import ./sentence { Sentence }
 
@@ -13,7 +14,7 @@ data Move {
   correction: Overwritten? = none,
 }
 
-pub data NotCorrected { reason: Text }
+data NotCorrected { reason: Text }
 
 pub type App {
   pub readonly course: Course,
@@ -21,6 +22,8 @@ pub type App {
   pub readonly rows: List<Row> = [],
   pub selected: Size = 0,
   pub is_showing_help: Bool = false,
+  // The editor is open while there's a draft.
+  pub draft: Draft? = none,
   pub readonly notice: Text = "",
   // The sentences that just left the lessons because their Samoan is saved as respectful.
   pub readonly taken_out: List<Sentence> = [],
@@ -102,8 +105,21 @@ fn Move.before(course: Course, sentence: Sentence, status: Status) -> Move {
   move
 }
 
+pub fn App.start_draft(edit self) {
+  row = @rows.get(@selected) else return
+  @draft = Draft.new(row.shown_sentence())
+}
+
+pub fn App.confirm_draft(edit self) {
+  var draft = @draft.take() else return
+  @correct(draft.sentence, draft.samoan.text(), draft.translation.text()) catch refused {
+    draft.refusal = refused.reason
+    @draft = draft
+  }
+}
+
 // Text that's unchanged isn't checked, since it may have been saved with damaged marks.
-pub fn App.correct(edit self, sentence: Sentence, samoan: Str, translation: Str) {
+fn App.correct(edit self, sentence: Sentence, samoan: Str, translation: Str) {
   if samoan == sentence.samoan and translation == sentence.translation { return }
   text = contributions.read_row(samoan, translation) catch bad {
     fail NotCorrected { reason: bad.faults.join("; ") }

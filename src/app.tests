@@ -1,10 +1,15 @@
 import random
 import ./samples { course_of, said, vocabulary }
 
+fn is_unchanged(app: App, before: App) -> Bool {
+  (app.course, app.history, app.revision, app.notice)
+    == (before.course, before.history, before.revision, before.notice)
+}
+
 fn refusal(edit app: App, sentence: Sentence, samoan: Str, translation: Str) -> Text {
   before = copy app
   app.correct(sentence, samoan, translation) catch refused {
-    expect app == before
+    expect is_unchanged(app, before)
     return refused.reason
   }
 
@@ -30,7 +35,7 @@ test "text that's unchanged, or is tidied back to what it was, decides nothing" 
   before = copy app
   app.correct(said("le va?a"), "le va?a", "(le va?a)")
   app.correct(said("le ʻava"), "le 'ava ", "(le ʻava)")
-  expect app == before
+  expect is_unchanged(app, before)
 }
 
 test "a refusal names the tab of the other decided sentence" {

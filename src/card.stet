@@ -56,7 +56,7 @@ fn show_offer(offer: Offer) {
 
 fn show_standing(sentence: Sentence, new_words: [Word], standing: Str) {
   show_sentence(sentence, new_words)
-  show_words(if new_words.size > 1 { "New words" } else { "New word" }, new_words)
+  show_new_words(new_words)
   ui.label("")
   ui.text(standing)
 }
@@ -79,6 +79,10 @@ pub fn highlighted(sentence: Sentence, new_words: [Word]) -> List<Run> {
     is_new = spelling.words(text).any(word => new_words.has(word))
     Run { text, style: if is_new { new_word } else { Style {} } }
   })
+}
+
+pub fn show_new_words(words: [Word]) {
+  show_words(if words.size > 1 { "New words" } else { "New word" }, words)
 }
 
 fn show_words(name: Str, words: [Word]) {

@@ -30,11 +30,16 @@ pub type Row =
 
 // Returns the sentence that a key acts on when this row is selected.
 pub fn Row.sentence(self) -> Sentence? {
+  if self is :word(_) { none } else { @shown_sentence() }
+}
+
+// A word's row shows an example, which can be corrected there, but not otherwise decided.
+pub fn Row.shown_sentence(self) -> Sentence {
   match self {
     :offer(offer) => offer.sentence
     :taught(step, _) | :flagged(step) => step.sentence
     :unplaced(sentence, _) | :reserved(sentence, _) => sentence
-    :word(_) => none
+    :word(short) => short.example
   }
 }
 

@@ -3,6 +3,7 @@ import extra/term_ui as ui
 import extra/tui { Style }
 import ./app { App }
 import ./card { flag, muted }
+import ./editor
 import ./listing { Row, Tab }
 import ./order { Order }
 import ./report { sentences_per_lesson }
@@ -17,6 +18,8 @@ const help = """
   r    Reject it
   s    Save it for the unit on respectful speech
   x    Remove it from this tab, so that it waits again
+  e    Edit it: Tab changes field, Enter confirms and
+       Esc cancels. In the Samoan, a= types ā.
   f    Go to the next flagged sentence
   u    Undo the last decision
   q    Quit
@@ -38,6 +41,7 @@ pub fn show(edit app: App) {
   })
 
   handle_keys(edit app)
+  if app.draft is not none { editor.show(edit app) }
   if app.is_showing_help { show_help(edit app) }
 }
 
@@ -71,6 +75,7 @@ fn handle_keys(edit app: App) {
     if is_decided and ui.is_pressed(:char('x'), help: "remove") { app.remove() }
   }
 
+  if not app.rows.is_empty() and ui.is_pressed(:char('e'), help: "edit") { app.start_draft() }
   has_flags = app.course.order.flagged_count() > 0
   if has_flags and ui.is_pressed(:char('f'), help: "next flag") { app.select_next_flag() }
   if app.can_undo() and ui.is_pressed(:char('u'), help: "undo") { app.undo() }

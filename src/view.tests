@@ -308,3 +308,10 @@ test "every tab can be drawn on a tiny terminal" {
   _ = session.render((edit provider) => with ui.View = edit provider { show(edit app) })
   expect session.has_quit()
 }
+
+test "the help explains the editor, and all of it fits on the screen" {
+  var app = fresh_app()
+  screen = press(edit app, "?")
+  expect screen.contains("e    Edit it") and screen.contains("a= types ā")
+  expect screen.contains("the course's folder.")
+}

@@ -1,0 +1,41 @@
+import random
+import ./app { App }
+import ./listing { Row, Tab }
+import ./samples { random_course }
+
+fn new_words_of(row: Row) -> List<Word> {
+  match row {
+    :offer(offer) => [offer.word]
+    :taught(step, _) | :flagged(step) => step.new_words
+    :unplaced(_, words) | :reserved(_, words) => words
+    :word(_) => panic("that's no sentence's row")
+  }
+}
+
+test "the preview has the words and flags that the tabs show after Enter" (seed: u64) {
+  start = random_course(seed)
+  sentences = start.sentences.keys()
+  var rng = random.new(seed)
+  for tab in Tab.all {
+    var app = App.new(start)
+    app.open(tab)
+    app.selected = rng.below(max(app.rows.size, 1))
+    app.start_draft()
+    edit draft = app.draft else continue
+    other = sentences[rng.below(sentences.size)]
+    if rng.below(4) > 0 { draft.samoan.set_text(other.samoan, "") }
+    if rng.below(2) > 0 { draft.translation.set_text(other.translation, "") }
+    text = Sentence.new(draft.samoan.text(), draft.translation.text())
+    preview = draft.preview(start)
+
+    app.confirm_draft()
+    if app.draft is not none { continue }
+    rows = Tab.all.flat_map(one => listing.rows(app.course, one))
+    shown = rows.filter(row => row.sentence() == text)
+    flagged_count = rows.count(row => row is :flagged(_))
+    expect not shown.is_empty()
+    for row in shown {
+      expect preview == Preview { new_words: new_words_of(row), flagged_count }
+    }
+  }
+}

@@ -1,0 +1,165 @@
+// These type into the whole view, since its keys mustn't act while the editor is open.
+import ./samples { course_of, said, vocabulary }
+import ./sentence { Sentence }
+import ./view
+
+const left = "\x1b[D"
+const down = "\x1b[B"
+const escape = "\x1b"
+
+// Enough backspaces to empty any field in these tests.
+const erase = "\x7f".repeat(30)
+
+// The session lasts from key to key, as it holds the focus.
+type Speaker { app: App, session: ui.Session = ui.Session.new((80, 24)) }
+
+fn Speaker.press(edit self, keys: Str) -> Text {
+  @session.send_keys(keys)
+  edit app = @app
+  @session.render((edit provider) => with ui.View = edit provider { view.show(edit app) }).text()
+}
+
+fn Speaker.typed(self) -> (Text, Text) {
+  draft = @app.draft else panic("the editor is closed")
+  (draft.samoan.text(), draft.translation.text())
+}
+
+fn Speaker.new_words(self) -> List<Text> {
+  @app.course.order.steps.map(step => step.new_words.join(" "))
+}
+
+// Learners start with "ʻo le", and the speaker is on the Lessons tab.
+fn speaker_of(accepted: [Sentence], waiting: [Sentence] = []) -> Speaker {
+  var course = Course.new(vocabulary("ʻo le"), accepted + waiting)
+  for place, sentence in accepted {
+    course.accept(sentence, place) catch _ { panic("it can't be taught") }
+  }
+
+  var speaker = Speaker { app: App.new(course) }
+  _ = speaker.press("2")
+  speaker
+}
+
+fn pasted(text: Str) -> Text { "\x1b[200~{text}\x1b[201~" }
+
+test "a length mark is previewed, canceled, confirmed and undone" {
+  father = Sentence.new("ʻO le tama.", "The father.")
+  var speaker = speaker_of([father, Sentence.new("ʻO le tama lenei.", "This is the boy.")])
+  start = copy speaker.app.course
+  expect speaker.press("e").contains("0 sentences would be flagged")
+  screen = speaker.press("{left}=")
+  expect screen.contains("Samoan      ʻO le tamā.") and screen.contains("New word    tamā")
+  expect screen.contains("1 sentence would be flagged")
+  expect not speaker.press(escape).contains("tamā")
+  expect speaker.app.course == start and speaker.app.revision == 0
+
+  expect speaker.press("e{left}=\r").contains("Corrected: ʻO le tamā.")
+  expect speaker.new_words() == ["tamā", "tama lenei"]
+  _ = speaker.press("u")
+  expect speaker.app.course == start
+}
+
+test "a refusal says why, changes nothing and keeps the typing" {
+  var speaker = speaker_of([Sentence.new("ʻO le tama.", "The boy.")])
+  (samoan, translation) = each(
+    ("ʻO le va?a.", "The boy."),
+    ("ʻO le ʻ ava.", "The boy."),
+    ("ʻO le �ava.", "The boy."),
+    ("12", "The boy."),
+    ("ʻO le tama.", ""),
+  )
+  screen = speaker.press("e{erase}{samoan}\t{erase}{translation}\r")
+  expect screen.contains("Not corrected: ")
+  expect speaker.typed() == (Text(samoan), Text(translation)) and speaker.app.revision == 0
+
+  _ = speaker.press("{erase}The new boat.\t{erase}'O le va'a fou.\r")
+  expect speaker.press("").contains("! Flagged     ʻO le vaʻa fou.")
+  expect speaker.new_words() == ["vaʻa fou"]
+}
+
+test "no letter is a command, and = is a length mark only in the Samoan" {
+  var speaker = speaker_of([Sentence.new("ʻO le tama.", "The boy.")])
+  _ = speaker.press("eqarsxu1?\x13fe\tqarsxu1?\x12fe a=b")
+  expect speaker.typed() == (Text("ʻO le tama.qarsxu1?fe"), Text("The boy.qarsxu1?fe a=b"))
+  expect speaker.app.revision == 0 and speaker.app.tab is :lessons
+  expect not speaker.session.has_quit() and not speaker.app.is_showing_help
+}
+
+test "= lengthens just a plain vowel, and only if it's typed" {
+  var speaker = speaker_of([said("tama")])
+  (keys, expected) = each(
+    (Text("a=e=i=o=u= A=E=I=O=U="), "āēīōū ĀĒĪŌŪ"),
+    (Text("=t=a== ="), "=t=ā= ="),
+    (Text("â=a\u{304}="), "â=a\u{304}="),
+    (Text("tam{left}=ʻ"), "tāʻm"),
+    (Text("a{pasted("=e=")}"), "a=e="),
+  )
+  _ = speaker.press("e{erase}{keys}")
+  expect speaker.typed().0 == expected
+}
+
+test "a paste is only text, whatever it holds" {
+  var speaker = speaker_of([said("tama")])
+  _ = speaker.press("e{erase}{pasted("le\r\nq\tfale\r\n")}")
+  expect speaker.app.revision == 0
+  expect speaker.press("\r").contains("Corrected: le q fale")
+}
+
+test "Enter on unchanged text just closes the editor, on every tab" {
+  var course = course_of(["le tama"], ["le fale", "le maota", "le fael"])
+  course.set_status(said("le maota"), :set_aside(:respectful))
+  course.set_status(said("le fael"), :set_aside(:rejected))
+  var speaker = Speaker { app: App.new(course) }
+  (key, samoan) = each(
+    ("1", "le fale"),
+    ("2", "le tama"),
+    ("3", "le fale"),
+    ("4", "le maota"),
+    ("5", "le fael"),
+    ("6", "le fale"),
+  )
+  _ = speaker.press("{key}e")
+  expect speaker.typed() == (Text(samoan), Text("({samoan})"))
+  _ = speaker.press("\r")
+  expect speaker.app.draft is none and speaker.app.revision == 0
+}
+
+test "correcting a respectful sentence takes its new Samoan out, and one undo puts it back" {
+  a = Sentence.new("ʻO le fale.", "The house.")
+  b = Sentence.new("ʻO le fale lenei.", "This is the house.")
+  var speaker = speaker_of([a, b], [Sentence.new("ʻO le maota.", "The residence.")])
+  _ = speaker.press("1s2")
+  start = copy speaker.app.course
+  expect speaker.press("e{erase}ʻo le MAOTA!\r").contains("saved for respectful speech")
+  _ = speaker.press(escape)
+  expect speaker.app.course == start
+
+  expect speaker.press("4e{erase}ʻO le fale!").contains("1 sentence would be flagged")
+  expect speaker.press("\r").contains("1 sentence was taken out of the lessons")
+  expect speaker.app.taken_out == [a] and speaker.new_words() == ["fale lenei"]
+  expect speaker.press("3").contains("reserved      ʻO le fale.")
+  _ = speaker.press("u")
+  expect speaker.app.course == start
+}
+
+test "the preview goes on through half-typed text" {
+  var speaker = speaker_of([said("le tama"), said("sau le tama")])
+  screen = speaker.press("e\t{erase}\t va'")
+  expect screen.contains("New words   tama, vaʻ")
+    and screen.contains("2 sentences would be flagged")
+  expect speaker.press(erase).contains("The Samoan has no words.")
+}
+
+test "the arrows move through the list again once the editor has closed" {
+  var speaker = speaker_of([said("le tama"), said("le fale")])
+  _ = speaker.press("e{down}")
+  expect speaker.press(each("\r", escape)).contains("Lessons: 1 of 2")
+  expect speaker.press(down).contains("Lessons: 2 of 2")
+}
+
+test "the editor can be used on a tiny terminal" {
+  var speaker = speaker_of([said("le tama")])
+  speaker.session.resize((each(1, 20), each(1, 6)))
+  _ = speaker.press("e=\r")
+  expect speaker.new_words() == ["tamā"]
+}
