@@ -17,13 +17,14 @@ The sample is only for trying the program. No fluent speaker has checked it.
 | starting-words.txt | you | the words that learners begin with, separated by spaces or lines |
 | lessons.txt | the program | lessons of eight sentences, and then the unit on respectful speech |
 | words-needed.txt | the program | the words with fewer than three usable example sentences |
-| decisions.json | the program | the speaker's decisions |
+| rows-to-fix.txt | the program | the rows of the sheet whose text has been corrected |
+| decisions.json | the program | the speaker's decisions, including corrections |
 
 Your two files are read at each start, so you can keep adding to them. The others are rewritten
 after each decision, so copy the lessons before you edit them.
 
 If decisions.json is changed while the course is open, as in a synced folder, the program writes
-none of its three files. The screen says NOT SAVED, and quitting prints your decisions. Nothing is
+none of its four files. The screen says NOT SAVED, and quitting prints your decisions. Nothing is
 merged. A file that's merely missing is written again. A change that arrives during a save, or after
 it, can't be noticed in time, so volunteers should take turns.
 
@@ -70,6 +71,10 @@ sentence keeps its place in the lessons, its pile, or its row's turn, and may it
 - If the new text is exactly another sentence's, the two become one, with whichever decision there
   is, or else the earlier row. If both are decided, it's refused.
 - Text that another sentence was corrected from is refused. A sentence can go back to its own.
+
+The program never writes the sheet. A row with any earlier text of a corrected sentence is read as
+the latest, and rows-to-fix.txt gives its line and what it should say. A corrected sentence that's
+only waiting still goes when its rows do.
 
 ## What's proved and what's tested
 Proved:

@@ -4,6 +4,7 @@ import ./course { Course, Objection, Overwritten, Status, is_displaced }
 import ./draft { Draft }
 import ./listing { Row, Tab }
 import ./sentence { Sentence }
+import ./sheet { Sheet }
 
 // What it takes to undo a decision. `taken_out` has the other sentences that it took out of the
 // lessons, with their places, in order. They go back last, so `status_before` doesn't count them.
@@ -18,6 +19,7 @@ data NotCorrected { reason: Text }
 
 pub type App {
   pub readonly course: Course,
+  pub readonly sheet: Sheet,
   pub readonly tab: Tab = :queue,
   pub readonly rows: List<Row> = [],
   pub selected: Size = 0,
@@ -32,8 +34,8 @@ pub type App {
   history: List<Move> = [],
 }
 
-pub fn App.new(take course: Course, take taken_out: List<Sentence> = []) -> App {
-  var app = App { course, taken_out }
+pub fn App.new(take course: Course, take sheet: Sheet, take taken_out: List<Sentence> = []) -> App {
+  var app = App { course, sheet, taken_out }
   app.open(:queue)
   app
 }

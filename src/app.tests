@@ -1,5 +1,5 @@
 import random
-import ./samples { course_of, said, vocabulary }
+import ./samples { app_of, course_of, said, vocabulary }
 
 fn is_unchanged(app: App, before: App) -> Bool {
   (app.course, app.history, app.revision, app.notice)
@@ -17,7 +17,7 @@ fn refusal(edit app: App, sentence: Sentence, samoan: Str, translation: Str) -> 
 }
 
 test "a correction is tidied and checked like a row, and a refusal says why" {
-  var app = App.new(course_of(["le tama"], []))
+  var app = app_of(course_of(["le tama"], []))
   boy = said("le tama")
   expect refusal(edit app, boy, "le va?a", "boat").contains("the ? replaced")
   expect refusal(edit app, boy, "le ʻ ava", "kava").contains("directly before a vowel")
@@ -31,7 +31,7 @@ test "a correction is tidied and checked like a row, and a refusal says why" {
 }
 
 test "text that's unchanged, or is tidied back to what it was, decides nothing" {
-  var app = App.new(course_of(["le va?a", "le ʻava"], []))
+  var app = app_of(course_of(["le va?a", "le ʻava"], []))
   before = copy app
   app.correct(said("le va?a"), "le va?a", "(le va?a)")
   app.correct(said("le ʻava"), "le 'ava ", "(le ʻava)")
@@ -46,12 +46,12 @@ test "a refusal names the tab of the other decided sentence" {
   )
   var course = course_of(["le fael"], ["le fale"])
   course.set_status(said("le fale"), status)
-  var app = App.new(course)
+  var app = app_of(course)
   expect refusal(edit app, said("le fael"), "le fale", "(le fale)").contains("the {title} tab")
 }
 
 test "a corrected sentence stays selected, wherever it now ranks" {
-  var app = App.new(course_of([], ["le tama", "le fael", "le ava"]))
+  var app = app_of(course_of([], ["le tama", "le fael", "le ava"]))
   app.correct(said("le fael"), "le fale", "(le fale)")
   expect app.selected == 1 and app.selected_sentence() == said("le fale")
 
@@ -82,7 +82,7 @@ fn decide_at_random(edit app: App, edit rng: random.Rng) {
 
 test "each undo takes back all of a correction, among any other decisions" (seed: u64) {
   var rng = random.new(seed), earlier = List<Course>()
-  var app = App.new(Course.new(vocabulary("le"), List.filled_by(8, _ => random_text(edit rng))))
+  var app = app_of(Course.new(vocabulary("le"), List.filled_by(8, _ => random_text(edit rng))))
   for _ in 0..60 {
     (before, revision) = (copy app.course, app.revision)
     decide_at_random(edit app, edit rng)

@@ -2,6 +2,7 @@
 import csv
 import ./damage
 import ./sentence { Sentence }
+import ./sheet { Sheet, SheetRow }
 import ./spelling { Word }
 
 // Each message names a line and says what's wrong with it.
@@ -10,34 +11,34 @@ pub data BadLines { messages: List<Text> }
 pub data BadRow { faults: List<Text> }
 
 // One bad row refuses the whole sheet, so that nobody's sentence goes missing unnoticed.
-pub fn parse(sheet: Str) -> List<Sentence> {
+pub fn parse(text: Str) -> Sheet {
   var messages = List<Text>()
-  sentences = read_rows(sheet, edit messages) catch csv.ParseError(e) {
+  rows = read_rows(text, edit messages) catch csv.ParseError(e) {
     fail BadLines { messages: messages + ["line {e.line}: {e.kind.message()}"] }
   }
 
   if not messages.is_empty() { fail BadLines { messages } }
-  sentences
+  Sheet.new(rows)
 }
 
-fn read_rows(sheet: Str, edit messages: List<Text>) -> List<Sentence> {
-  var reader = csv.named_reader(sheet, csv.guess_separator(sheet))
+fn read_rows(text: Str, edit messages: List<Text>) -> List<SheetRow> {
+  var reader = csv.named_reader(text, csv.guess_separator(text))
   reader.rename_columns(name => name.trim().lower_ascii())
   samoan = column(reader.names, "samoan")
   translation = column(reader.names, "translation")
 
-  var sentences = List<Sentence>()
+  var rows = List<SheetRow>()
   while reader.next() {
     if reader.row.all(cell => cell.is_blank()) { continue }
-    contributed = read_row(reader.row[samoan], reader.row[translation]) catch bad {
+    sentence = read_row(reader.row[samoan], reader.row[translation]) catch bad {
       messages.extend(bad.faults.map(fault => "line {reader.line}: {fault}"))
       continue
     }
 
-    sentences.push(contributed)
+    rows.push(SheetRow { line: reader.line, sentence })
   }
 
-  sentences
+  rows
 }
 
 // Tidies and checks the two cells of a row, or what a speaker typed in their place.

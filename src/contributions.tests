@@ -5,12 +5,17 @@ fn complaint(sheet: Str) -> Text {
 
 test "columns are found by name, and empty rows are skipped" {
   sheet = "\u{feff}Who,Translation, Samoan\r\nSina,\"Yes, come.\",\"Ioe, sau.\"\r\n,,\r\n\r\n"
-  expect parse(sheet) == [Sentence.new("Ioe, sau.", "Yes, come.")]
+  expect parse(sheet).sentences() == [Sentence.new("Ioe, sau.", "Yes, come.")]
 }
 
 test "cells can be separated by tabs or semicolons" {
   sheet = "samoan#translation\nIoe, sau.#Yes, come.\n".replace("#", each("\t", ";"))
-  expect parse(sheet) == [Sentence.new("Ioe, sau.", "Yes, come.")]
+  expect parse(sheet).sentences() == [Sentence.new("Ioe, sau.", "Yes, come.")]
+}
+
+test "each row has the line where it starts, even a repeated one" {
+  sheet = "samoan,translation\nIoe.,Yes.\n\n\"Le\ntama.\",The boy.\n,\nIoe.,Yes.\n"
+  expect parse(sheet).rows.map(row => row.line) == [2, 4, 7]
 }
 
 test "a bad sheet is refused, with the place to look" {
@@ -85,10 +90,10 @@ test "Samoan is read as it was meant, or else it was damaged and is refused" (
   syllables = drawn + [Syllable.plain]
   typed = syllables.map(one => one.keys).join("")
   cell = after_mishap(typed, mishap)
-  sentences = parse("samoan,translation\n{cell},Who?It's the boys' friend.\n") catch _ {
+  parsed = parse("samoan,translation\n{cell},Who?It's the boys' friend.\n") catch _ {
     expect cell != typed
     return
   }
 
-  expect sentences.map(one => one.wording) == [syllables.map(one => one.meant).join("")]
+  expect parsed.sentences().map(one => one.wording) == [syllables.map(one => one.meant).join("")]
 }

@@ -1,7 +1,6 @@
 import random
-import ./app { App }
 import ./listing { Row, Tab }
-import ./samples { random_course }
+import ./samples { app_of, random_course }
 
 fn new_words_of(row: Row) -> List<Word> {
   match row {
@@ -17,7 +16,7 @@ test "the preview has the words and flags that the tabs show after Enter" (seed:
   sentences = start.sentences.keys()
   var rng = random.new(seed)
   for tab in Tab.all {
-    var app = App.new(start)
+    var app = app_of(start)
     app.open(tab)
     app.selected = rng.below(max(app.rows.size, 1))
     app.start_draft()

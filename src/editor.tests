@@ -1,5 +1,5 @@
 // These type into the whole view, since its keys mustn't act while the editor is open.
-import ./samples { course_of, said, vocabulary }
+import ./samples { app_of, course_of, said, vocabulary }
 import ./sentence { Sentence }
 import ./view
 
@@ -35,7 +35,7 @@ fn speaker_of(accepted: [Sentence], waiting: [Sentence] = []) -> Speaker {
     course.accept(sentence, place) catch _ { panic("it can't be taught") }
   }
 
-  var speaker = Speaker { app: App.new(course) }
+  var speaker = Speaker { app: app_of(course) }
   _ = speaker.press("2")
   speaker
 }
@@ -109,7 +109,7 @@ test "Enter on unchanged text just closes the editor, on every tab" {
   var course = course_of(["le tama"], ["le fale", "le maota", "le fael"])
   course.set_status(said("le maota"), :set_aside(:respectful))
   course.set_status(said("le fael"), :set_aside(:rejected))
-  var speaker = Speaker { app: App.new(course) }
+  var speaker = Speaker { app: app_of(course) }
   (key, samoan) = each(
     ("1", "le fale"),
     ("2", "le tama"),

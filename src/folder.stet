@@ -4,7 +4,7 @@ import ./contributions { BadLines }
 import ./course { Course }
 import ./decisions { Resumed }
 import ./report
-import ./sentence { Sentence }
+import ./sheet { Sheet }
 import ./spelling { Word }
 
 const sentences_file = "sentences.csv"
@@ -12,6 +12,7 @@ const starting_file = "starting-words.txt"
 const decisions_file = "decisions.json"
 const lessons_file = "lessons.txt"
 const words_file = "words-needed.txt"
+const rows_file = "rows-to-fix.txt"
 
 pub data Failure { message: Text }
 
@@ -32,31 +33,32 @@ pub fn lock(folder: Path) -> io.Lock {
   }
 }
 
-pub fn load(folder: Path) -> (Resumed, OwnDecisions) {
+pub fn load(folder: Path) -> (Resumed, Sheet, OwnDecisions) {
   read_course(folder) catch io.Error(e) { fail file_failure(e) }
 }
 
-fn read_course(folder: Path) -> (Resumed, OwnDecisions) {
-  (starting, contributed) = read_contributions(folder)
+fn read_course(folder: Path) -> (Resumed, Sheet, OwnDecisions) {
+  (starting, sheet) = read_contributions(folder)
+  contributed = sheet.sentences()
   saved = io.read("{folder}/{decisions_file}") catch io.Error { reason: :missing, .. } {
     fresh = Course.new(starting, contributed)
     refuse_other_lessons(folder, fresh)
-    return (Resumed { course: fresh }, OwnDecisions {})
+    return (Resumed { course: fresh }, sheet, OwnDecisions {})
   }
 
   resumed = decisions.decode(saved, starting, contributed) catch e {
     fail Failure { message: "{decisions_file}: {e.message}" }
   }
 
-  (resumed, OwnDecisions { latest: saved })
+  (resumed, sheet, OwnDecisions { latest: saved })
 }
 
 // This names the bad lines of both files in one go.
-fn read_contributions(folder: Path) -> (Set<Word>, List<Sentence>) {
+fn read_contributions(folder: Path) -> (Set<Word>, Sheet) {
   var messages = List<Text>()
-  contributed = contributions.parse(io.read_text("{folder}/{sentences_file}")) catch BadLines(bad) {
+  sheet = contributions.parse(io.read_text("{folder}/{sentences_file}")) catch BadLines(bad) {
     messages.extend(bad.messages.map(message => "{sentences_file}: {message}"))
-    []
+    Sheet.new([])
   }
 
   text = io.read_text("{folder}/{starting_file}") catch e {
@@ -70,7 +72,7 @@ fn read_contributions(folder: Path) -> (Set<Word>, List<Sentence>) {
   }
 
   if not messages.is_empty() { fail BadLines { messages } }
-  (starting, contributed)
+  (starting, sheet)
 }
 
 // Lessons with no decisions behind them are someone's own, or the last copy of a course.
@@ -97,7 +99,7 @@ fn refuse_other_decisions(folder: Path, own: OwnDecisions) -> List<u8>? {
   fail Failure { message: "{decisions_file} was changed elsewhere" }
 }
 
-pub fn save(folder: Path, course: Course, edit own: OwnDecisions) {
+pub fn save(folder: Path, course: Course, sheet: Sheet, edit own: OwnDecisions) {
   claim before io.save(_, _, _) { refuse_other_decisions returned _ }
   claim never uses files except [files.read, io.save]
 
@@ -106,15 +108,16 @@ pub fn save(folder: Path, course: Course, edit own: OwnDecisions) {
   own.attempted = contents
   io.save("{folder}/{decisions_file}", contents) catch e { fail file_failure(e) }
   own = OwnDecisions { latest: contents }
-  write_reports(folder, course, own)
+  write_reports(folder, course, sheet, own)
 }
 
-pub fn write_reports(folder: Path, course: Course, own: OwnDecisions) {
+pub fn write_reports(folder: Path, course: Course, sheet: Sheet, own: OwnDecisions) {
   claim before io.save(_, _, _) { refuse_other_decisions returned _ }
 
   _ = refuse_other_decisions(folder, own)
   write_report("{folder}/{lessons_file}", report.lessons(course))
   write_report("{folder}/{words_file}", report.words_needed(course))
+  write_report("{folder}/{rows_file}", report.rows_to_fix(course, sheet))
 }
 
 // A report is made again at each start, so it needn't survive a power cut.

@@ -33,7 +33,7 @@ type State {
 
 fn save_changes(path: Path, edit state: State) {
   if state.saved_revision == state.app.revision { return }
-  folder.save(path, state.app.course, edit state.own_decisions)
+  folder.save(path, state.app.course, state.app.sheet, edit state.own_decisions)
   state.saved_revision = state.app.revision
   state.save_failure = none
 }
@@ -82,11 +82,11 @@ fn run(path: Path) -> ui.Ending {
   claim after run_on_screen failed _ { save_or_print called }
 
   _lock = folder.lock(path)
-  (resumed, own_decisions) = folder.load(path)
-  var state = State { app: App.new(resumed.course, resumed.taken_out), own_decisions }
+  (resumed, sheet, own_decisions) = folder.load(path)
+  var state = State { app: App.new(resumed.course, sheet, resumed.taken_out), own_decisions }
 
   // The volunteers' files may have changed since the last run.
-  folder.write_reports(path, state.app.course, state.own_decisions)
+  folder.write_reports(path, state.app.course, state.app.sheet, state.own_decisions)
   ending = run_on_screen(path, edit state) catch e {
     save_or_print(path, edit state)
     fail Failure { message: "can't use the terminal: {e}" }

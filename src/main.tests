@@ -271,7 +271,9 @@ const boy = "ʻO le tama.,The boy."
 const house = "ʻO le fale.,The house."
 
 fn written_files() -> List<Text?> {
-  ["decisions.json", "lessons.txt", "words-needed.txt"].map(name => read_file("course/{name}"))
+  ["decisions.json", "lessons.txt", "words-needed.txt", "rows-to-fix.txt"].map(
+    name => read_file("course/{name}")
+  )
 }
 
 test "decisions that arrive while the course is open aren't overwritten" with scenarios {
@@ -394,7 +396,7 @@ fn sync_decisions(contents: Text?) {
 // Starts the program, which has to refuse and write nothing, and returns the places that it names.
 fn refused_lines() -> List<Text> {
   outcome = run_command("course")
-  expect outcome.exit_code == 1 and written_files() == [none, none, none]
+  expect outcome.exit_code == 1 and written_files() == [none, none, none, none]
   outcome.stderr.lines().map(line => line.split(':').list()[1..3].join(":").trim())
 }
 
@@ -425,5 +427,148 @@ test "questions, translations and saved decisions aren't refused as damaged" wit
     quit(open_course())
     expect file("lessons.txt")
       == "Lesson 1\n========\n\nʻO le ʻ ava.\n    The kava.\n    New: ava\n"
+  })
+}
+
+const down = "\x1b[B"
+
+// Enough backspaces to empty any field in these tests.
+const erase = "\x7f".repeat(30)
+
+// The keys that give the selected sentence this translation.
+fn retranslate(translation: Str) -> Text { "e\t{erase}{translation}\r" }
+
+fn cancel(program: HostProcess) {
+  program.type_text("\x1b")
+  expect becomes_true(5s, () => not screen_of(program).contains("Esc cancel"))
+}
+
+fn lines_to_fix() -> List<Int> {
+  report = file("rows-to-fix.txt")
+  lines = report.lines().filter_map(line => (try line.strip_prefix("Line ")).cut(' ').0.to_int())
+  expect lines.is_empty() == (report == "There are no rows to fix.\n")
+  lines
+}
+
+const hose = "ʻO le fale.,The hose."
+const this_house = "ʻO le fale lenei.,This is the house."
+
+test "a corrected translation keeps its place, and its row is listed until it's fixed"
+    with scenarios {
+  with_rows([boy, hose, this_house], () => {
+    untouched = file("sentences.csv")
+    first = open_course()
+    press(first, "3aaa", "Accepted: ʻO le fale lenei.")
+    expect file("decisions.json") == saved_decisions([boy, hose, this_house])
+    corrected = file("lessons.txt").replace("hose", "house")
+    press(first, "2{down}{retranslate("The house.")}", "Corrected: ʻO le fale.")
+    expect file("lessons.txt") == corrected and not screen_of(first).contains("flag")
+    expect lines_to_fix() == [3]
+    quit(first)
+
+    second = open_course()
+    press(second, "3", "No sentence is waiting.")
+    expect not screen_of(second).contains("not in the sheet")
+    quit(second)
+    expect file("sentences.csv") == untouched and lines_to_fix() == [3]
+    expect file("rows-to-fix.txt")
+      .contains("The hose.\nand should say\n    ʻO le fale.\n    The house.")
+
+    write_sheet([boy, house, this_house])
+    quit(open_course())
+    expect file("lessons.txt") == corrected and lines_to_fix().is_empty()
+  })
+}
+
+test "undoing a correction leaves the files as they were" with scenarios {
+  with_rows(["ʻO le tama.,The father.", "ʻO le tama lenei.,This is the boy."], () => {
+    program = open_course()
+    press(program, "aa", "Accepted: ʻO le tama lenei.")
+    before = written_files()
+    press(program, "2e\x1b[D=\r", "1 flagged")
+    expect file("lessons.txt").contains("New: tamā") and lines_to_fix() == [2]
+    press(program, "u", "Undone")
+    expect written_files() == before and lines_to_fix().is_empty()
+    quit(program)
+  })
+}
+
+test "a waiting sentence can join a rejected one, but an accepted one can't" with scenarios {
+  with_rows([house, hose, "ʻO le fale.,The huose."], () => {
+    program = open_course()
+    press(program, "ra2{retranslate("The house.")}", "already on the Rejected tab")
+    cancel(program)
+    press(program, "3{retranslate("The house.")}", "No sentence is waiting.")
+    press(program, "5", "Rejected: 1 of 1")
+    expect lines_to_fix() == [4]
+    quit(program)
+  })
+}
+
+test "a row with any earlier text is read as the latest" with scenarios {
+  with_rows(["ʻO le fale.,one", boy], () => {
+    first = open_course()
+    press(first, retranslate("two") + retranslate("three"), "three")
+    quit(first)
+
+    write_sheet(["ʻO le fale.,one", boy, "ʻO le fale.,two"])
+    second = open_course()
+    expect shows(second, "Queue: 1 of 2") and screen_of(second).contains("│ three")
+    expect lines_to_fix() == [2, 4]
+    press(second, down, "│ The boy.")
+    press(second, "e{erase}ʻO le fale.\t{erase}two\r", "another sentence was corrected from")
+    cancel(second)
+    press(second, "1{retranslate("one")}", "Corrected")
+    expect lines_to_fix() == [4]
+    quit(second)
+  })
+}
+
+test "a correction that can't be saved is printed, and the print opens with it" with scenarios {
+  with_rows(["ʻO le maota.,The chief's residence."], () => {
+    write_file("course/decisions.json", saved_decisions([], ["?O le maota.,The residence."]))
+    first = open_course()
+    expect shows(first, "Queue: 1 of 1")
+    write_file("course/decisions.json", saved_decisions([boy]))
+    arrived = written_files()
+    press(first, "4e{erase}ʻO le maota.\r1", "No waiting sentence")
+    expect shows(first, "NOT SAVED")
+    first.type_text("q")
+    expect first.wait_for_exit(5s) == 1 and written_files() == arrived
+
+    output = first.terminal_output()
+    start = output.find_bytes("\{") else panic("nothing was printed")
+    end = output.find_last('}') else panic("the print has no end")
+    write_file("course/decisions.json", output[start..=end])
+    second = open_course()
+    expect shows(second, "No waiting sentence")
+    press(second, "4", "│ ʻO le maota.")
+    expect screen_of(second).contains("Respectful: 1 of 1")
+      and screen_of(second).contains("│ The residence.")
+    quit(second)
+  })
+}
+
+test "whatever fails in saving a correction, the course opens with all of it or none"
+    with scenarios {
+  with_rows([hose, this_house], () => {
+    program = open_course()
+    press(program, "aa2e\t{erase}The house.", "Translation The house.")
+    var is_confirmed = false
+    simulate(() => {
+      program.type_text("\r")
+      is_confirmed =
+        shows(program, "Corrected") and not program.terminal_output().contains("NOT SAVED")
+    })
+
+    program.signal(:kill)
+    power_loss()
+    reopened = open_course()
+    press(reopened, "3", "No sentence is waiting.")
+    quit(reopened)
+    is_corrected = file("lessons.txt").contains("The house.")
+    expect is_corrected or not is_confirmed
+    expect file("lessons.txt").contains("The hose.") != is_corrected
+    expect lines_to_fix().has(2) == is_corrected
   })
 }

@@ -1,8 +1,9 @@
-// The two documents that volunteers take away: the lessons, and the words that need examples.
+// What volunteers take away: the lessons, the words that need examples, and the rows to fix.
 import unicode
 import ./course { Course }
 import ./order { Step }
 import ./sentence { Sentence }
+import ./sheet { Sheet }
 import ./shortage
 import ./spelling { Word }
 
@@ -61,3 +62,15 @@ pub fn words_needed(course: Course) -> Text {
 
   "{shortage_key}\n\n{unicode.format_table(rows, [:left, :right, :right, :left])}"
 }
+
+pub fn rows_to_fix(course: Course, sheet: Sheet) -> Text {
+  entries = sheet.rows.filter_map(row => {
+    latest = try course.corrections.get(row.sentence)
+    "Line {row.line} says\n{cells(row.sentence)}and should say\n{cells(latest)}"
+  })
+
+  if entries.is_empty() { return "There are no rows to fix.\n" }
+  "These rows of sentences.csv have text that was corrected.\n\n{entries.join("\n")}"
+}
+
+fn cells(sentence: Sentence) -> Text { "    {sentence.samoan}\n    {sentence.translation}\n" }

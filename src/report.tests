@@ -1,4 +1,4 @@
-import ./samples { as_written, course_of, random_course, said }
+import ./samples { as_written, course_of, random_course, said, sheet_of }
 
 test "the lessons leave out flagged and rejected sentences, and end with respectful speech" {
   var course = course_of(["le tama", "sau le teine", "tama"], ["afio le tama aliʻi", "le fael"])
@@ -40,6 +40,41 @@ test "the words that need examples are a table" {
     "sau        0      1  sau nei = (sau nei)",
     "tamā       1      0  le tamā = (le tamā)",
   ]
+}
+
+test "each row with earlier text is listed in the sheet's order, with the latest text" {
+  var course = course_of(["le fael"], ["le tama", "le ava"])
+  sheet = sheet_of(samples.all_said(["le ava", "le tama", "le fael", "le fale", "le ava"]))
+  expect rows_to_fix(course, sheet) == "There are no rows to fix.\n"
+
+  course.correct(said("le fael"), said("le fal"))
+  course.correct(said("le fal"), said("le fale"))
+  course.correct(said("le ava"), Sentence.new("le ʻava", "the kava"))
+  expect rows_to_fix(course, sheet) == """
+    These rows of sentences.csv have text that was corrected.
+
+    Line 2 says
+        le ava
+        (le ava)
+    and should say
+        le ʻava
+        the kava
+
+    Line 4 says
+        le fael
+        (le fael)
+    and should say
+        le fale
+        (le fale)
+
+    Line 6 says
+        le ava
+        (le ava)
+    and should say
+        le ʻava
+        the kava
+
+    """
 }
 
 test "an empty course says so" {

@@ -1,7 +1,9 @@
 // Short ways for tests to make sentences and courses.
 import random
+import ./app { App }
 import ./course { Course }
 import ./sentence { Sentence }
+import ./sheet { Sheet, SheetRow }
 import ./spelling { Word }
 
 pub fn said(samoan: Str) -> Sentence {
@@ -18,6 +20,17 @@ pub fn course_of(accepted: [Str], waiting: [Str]) -> Course {
   for place, text in accepted { made.set_status(said(text), :accepted(place)) }
   made
 }
+
+// The rows begin on line 2, below the headings.
+pub fn sheet_of(sentences: [Sentence]) -> Sheet {
+  Sheet.new(List.filled_by(sentences.size, at => SheetRow {
+    line: at + 2,
+    sentence: sentences[at],
+  }))
+}
+
+// An app whose sheet has a row for each of the course's sentences.
+pub fn app_of(made: Course) -> App { App.new(made, sheet_of(made.sentences.keys())) }
 
 // Generated sentences use few words, so that they overlap. Most differ only by a mark.
 pub table DrawnWord | spelling: Str {

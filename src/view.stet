@@ -26,7 +26,7 @@ const help = """
 
   A sentence is flagged when it's left with two or more new words. The queue then offers any repairs first.
 
-  Each decision is saved at once. The results are in lessons.txt and words-needed.txt, in the course's folder.
+  Each decision is saved at once. The results are in lessons.txt, words-needed.txt and rows-to-fix.txt, in the course's folder.
   """
 
 // This runs again after every key, so it changes the state only inside a handler.

@@ -3,7 +3,7 @@ import random
 import unicode
 import ./course { Course }
 import ./samples {
-  Drawn, as_written, course_of, has_respectful_twin, random_course, said, vocabulary,
+  Drawn, app_of, as_written, course_of, has_respectful_twin, random_course, said, vocabulary,
 }
 import ./decisions
 import ./queue
@@ -18,7 +18,7 @@ fn press(edit app: App, keys: Str) -> Text {
 }
 
 fn fresh_app() -> App {
-  App.new(course_of([], ["le fael", "le maota", "le tama", "sau le tama"]))
+  app_of(course_of([], ["le fael", "le maota", "le tama", "sau le tama"]))
 }
 
 test "the best offer is shown with its reasons" {
@@ -44,7 +44,7 @@ test "only the new word is highlighted, and not one that differs by a mark" {
 }
 
 fn begun_app() -> App {
-  App.new(course_of(["le tama", "sau le tama", "le fale", "sau le teine"], ["tama", "moe pepe"]))
+  app_of(course_of(["le tama", "sau le tama", "le fale", "sau le teine"], ["tama", "moe pepe"]))
 }
 
 test "removing a sentence shows the flags, and the queue offers a repair" {
@@ -58,7 +58,7 @@ test "removing a sentence shows the flags, and the queue offers a repair" {
 }
 
 test "a removed sentence that's accepted again from its own tab repairs the lessons" {
-  var app = App.new(course_of(["le tama", "sau le tama", "sau le teine"], []))
+  var app = app_of(course_of(["le tama", "sau le tama", "sau le teine"], []))
   expect press(edit app, each("2r5", "2s4", "2x3")).contains("2 flagged")
   expect press(edit app, "a").contains("3 words in 1 lesson")
   expect app.course.order.place_of(said("le tama")) == 0
@@ -81,7 +81,7 @@ test "saving a sentence takes its Samoan out of the lessons, and one undo puts i
   a = Sentence.new("ʻO le maota.", "The residence.")
   b = Sentence.new("ʻo le MAOTA!", "The chief's house!")
   c = Sentence.new("ʻO le maota lenei.", "This is the residence.")
-  var app = App.new(Course.new(vocabulary("ʻo le"), [a, b, c]))
+  var app = app_of(Course.new(vocabulary("ʻo le"), [a, b, c]))
   screen = press(edit app, "aa3s")
   expect screen.contains("1 sentence was taken out of the lessons")
   expect app.taken_out == [a] and app.course.waiting() == [a]
@@ -95,7 +95,7 @@ test "saving a sentence takes its Samoan out of the lessons, and one undo puts i
 
 test "one undo puts back several accepted sentences with the same Samoan, each in its place" {
   start = course_of(["le maota", "le tama", "Le maota!", "sau le maota", "LE MAOTA"], [])
-  var app = App.new(start)
+  var app = app_of(start)
   expect press(edit app, "2{down.repeat(each(0, 2, 4))}s").contains("2 sentences were taken out")
   expect app.course.order.sentences() == [said("le tama"), said("sau le maota")]
   _ = press(edit app, "u")
@@ -105,7 +105,7 @@ test "one undo puts back several accepted sentences with the same Samoan, each i
 test "respectful Samoan is listed on its tab, where it's no repair and can't be accepted" {
   var course = course_of(["sau le maota"], ["Le maota!", "le maota"])
   course.set_status(said("le maota"), :set_aside(:respectful))
-  var app = App.new(course)
+  var app = app_of(course)
   screen = press(edit app, each("3", "3r5", "3s4"))
   expect screen.contains("reserved      Le maota!") and screen.contains("It can't be accepted")
   expect press(edit app, "a").contains("Not accepted. The same Samoan is saved for respectful")
@@ -120,7 +120,7 @@ test "the words that need examples are listed, and keys there decide nothing" {
 }
 
 test "the screen and the report number the lessons alike" {
-  var app = App.new(course_of(["a", "e", "i", "sau tama", "o", "u", "fa", "ga", "la", "mo"], []))
+  var app = app_of(course_of(["a", "e", "i", "sau tama", "o", "u", "fa", "ga", "la", "mo"], []))
   screen = press(edit app, "2")
   expect screen.count("Lesson 1") == 8 and screen.contains("Lesson 2      mo")
 }
@@ -173,7 +173,7 @@ test "no keys break the printed lessons, and all of them can be undone" (
   contributed =
     drawn.map(one => one.sentence()) + [said("le tama"), said("sau tama"), said("sau ava")]
   start = Course.new(vocabulary("le"), contributed)
-  var app = App.new(start)
+  var app = app_of(start)
   for keystroke in keystrokes {
     _ = press(edit app, keystroke.keys)
     read_as_learner(app.course)
@@ -204,7 +204,7 @@ test "no keys print the same Samoan in a lesson and as respectful, and all can b
   seed: u64,
 ) {
   contributed = ["le maota", "le tama", "sau le tama"].flat_map(samoan => versions(samoan))
-  var app = App.new(Course.new(vocabulary("le"), contributed)), rng = random.new(seed)
+  var app = app_of(Course.new(vocabulary("le"), contributed)), rng = random.new(seed)
   var earlier = List<Course>()
   for _ in 0..20 {
     before = copy app.course
@@ -233,7 +233,7 @@ test "a key decides only the selected sentence or its Samoan, and can be saved a
 ) {
   before = random_course(seed)
   for key in ["a", "r", "s", "x"] {
-    var app = App.new(before)
+    var app = app_of(before)
     app.open(tab)
     app.selected = row % max(app.rows.size, 1)
     selected = app.selected_sentence()
@@ -274,7 +274,7 @@ fn place_by_queue(course: Course, sentence: Sentence) -> Size {
 test "a sentence goes to the same place, whichever tab it's accepted from" (seed: u64, row: u8) {
   before = random_course(seed)
   for tab in Tab.all {
-    var app = App.new(before)
+    var app = app_of(before)
     app.open(tab)
     app.selected = row % max(app.rows.size, 1)
     sentence = app.selected_sentence() else continue
@@ -313,5 +313,5 @@ test "the help explains the editor, and all of it fits on the screen" {
   var app = fresh_app()
   screen = press(edit app, "?")
   expect screen.contains("e    Edit it") and screen.contains("a= types ā")
-  expect screen.contains("the course's folder.")
+  expect screen.contains("│ course's folder.")
 }
