@@ -76,6 +76,10 @@ The program never writes the sheet. A row with any earlier text of a corrected s
 the latest, and rows-to-fix.txt gives its line and what it should say. A corrected sentence that's
 only waiting still goes when its rows do.
 
+A decided sentence that no row gives any longer is marked "not in the sheet" on its tab, and the
+screen counts them. It's never matched to a row by guesswork. If its row was fixed, make the same
+correction, and the two become one.
+
 ## What's proved and what's tested
 Proved:
 - **Marks.** Ordinary text is split into its runs of letters and glottal stops, in lower case, and

@@ -20,6 +20,7 @@ data NotCorrected { reason: Text }
 pub type App {
   pub readonly course: Course,
   pub readonly sheet: Sheet,
+  pub readonly not_in_sheet: Set<Sentence>,
   pub readonly tab: Tab = :queue,
   pub readonly rows: List<Row> = [],
   pub selected: Size = 0,
@@ -35,7 +36,8 @@ pub type App {
 }
 
 pub fn App.new(take course: Course, take sheet: Sheet, take taken_out: List<Sentence> = []) -> App {
-  var app = App { course, sheet, taken_out }
+  not_in_sheet = sheet.missing(course)
+  var app = App { course, sheet, not_in_sheet, taken_out }
   app.open(:queue)
   app
 }
@@ -179,6 +181,7 @@ fn App.note_change(edit self, notice: Str, take taken_out: List<Sentence> = []) 
   @notice = notice
   @taken_out = taken_out
   @revision += 1
+  @not_in_sheet = @sheet.missing(@course)
   @rows = listing.rows(@course, @tab)
 
   // The queue has been ranked again, so it goes back to its best offer.

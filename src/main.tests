@@ -493,6 +493,31 @@ test "undoing a correction leaves the files as they were" with scenarios {
   })
 }
 
+test "a sentence whose row was fixed is marked, until the same correction joins them"
+    with scenarios {
+  with_rows([hose, this_house], () => {
+    first = open_course()
+    press(first, "aa", "Accepted: ʻO le fale lenei.")
+    quit(first)
+
+    write_sheet([house, this_house])
+    second = open_course()
+    before = written_files()
+    press(second, "3", "Waiting: 1 of 1")
+    press(second, "2", "The hose.  not in the sheet")
+    expect screen_of(second).contains("1 sentence is not in the sheet.")
+    press(second, retranslate("The house."), "Corrected")
+    expect not screen_of(second).contains("not in the sheet") and lines_to_fix().is_empty()
+    expect file("lessons.txt").lines()[3..5] == ["ʻO le fale.", "    The house."]
+    press(second, "3", "No sentence is waiting.")
+
+    press(second, "u", "│ The house.")
+    press(second, "2", "The hose.  not in the sheet")
+    expect written_files() == before
+    quit(second)
+  })
+}
+
 test "a waiting sentence can join a rejected one, but an accepted one can't" with scenarios {
   with_rows([house, hose, "ʻO le fale.,The huose."], () => {
     program = open_course()

@@ -29,12 +29,15 @@ const help = """
   Each decision is saved at once. The results are in lessons.txt, words-needed.txt and rows-to-fix.txt, in the course's folder.
   """
 
+const missing = Style { color: :magenta }
+
 // This runs again after every key, so it changes the state only inside a handler.
 pub fn show(edit app: App) {
   show_progress(app.course.order)
   show_tabs(edit app)
   show_rows(edit app)
   ui.column(padding: (1, 0), () => {
+    if not app.not_in_sheet.is_empty() { show_missing_count(app.not_in_sheet.size) }
     ui.label(app.notice)
     if not app.taken_out.is_empty() { show_taken_out(app.taken_out) }
     ui.key_help()
@@ -43,6 +46,10 @@ pub fn show(edit app: App) {
   handle_keys(edit app)
   if app.draft is not none { editor.show(edit app) }
   if app.is_showing_help { show_help(edit app) }
+}
+
+fn show_missing_count(count: Size) {
+  ui.label("{count.with_noun("sentence is", "sentences are")} not in the sheet.", style: missing)
 }
 
 fn show_taken_out(sentences: [Sentence]) {
@@ -111,28 +118,38 @@ fn show_rows(edit app: App) {
 
   title = "{app.tab.title}: {app.selected + 1} of {app.rows.size}"
   ui.panel(title, padding: (1, 0), () => card.show(app.rows[app.selected]))
-  app.selected = ui.list(app.tab.name, app.rows.size, app.selected, at => show_row(app.rows[at]))
+  app.selected = ui.list(app.tab.name, app.rows.size, app.selected, at => {
+    row = app.rows[at]
+    show_row(row, row.sentence() is some(sentence) and app.not_in_sheet.has(sentence))
+  })
 }
 
-fn show_row(row: Row) {
+fn show_row(row: Row, is_missing: Bool) {
+  ui.row(gap: 1, padding: (2, 0), () => {
+    show_samoan(row)
+    ui.row(width: :percent(38), gap: 1, () => {
+      ui.label(row.shown_sentence().translation, style: muted, width: :fill)
+      if is_missing { ui.label("not in the sheet", style: missing) }
+    })
+  })
+}
+
+fn show_samoan(row: Row) {
   match row {
-    :offer(offer) => show_line(offer.word, muted, offer.sentence, [offer.word])
-    :taught(step, lesson) => show_line("Lesson {lesson}", muted, step.sentence, step.new_words)
-    :flagged(step) => show_line("! Flagged", flag, step.sentence, step.new_words)
-    :unplaced(sentence, []) => show_line("practice", muted, sentence, [])
-    :unplaced(sentence, words) => show_line("{words.size} new", muted, sentence, words)
-    :reserved(sentence, words) => show_line("reserved", muted, sentence, words)
+    :offer(offer) => show_tagged(offer.word, muted, offer.sentence, [offer.word])
+    :taught(step, lesson) => show_tagged("Lesson {lesson}", muted, step.sentence, step.new_words)
+    :flagged(step) => show_tagged("! Flagged", flag, step.sentence, step.new_words)
+    :unplaced(sentence, []) => show_tagged("practice", muted, sentence, [])
+    :unplaced(sentence, words) => show_tagged("{words.size} new", muted, sentence, words)
+    :reserved(sentence, words) => show_tagged("reserved", muted, sentence, words)
     :word(short) => {
       tag = "{short.usable}/{examples_wanted} {short.word}"
-      show_line(tag, Style {}, short.example, [short.word])
+      show_tagged(tag, Style {}, short.example, [short.word])
     }
   }
 }
 
-fn show_line(tag: Str, tag_style: Style, sentence: Sentence, new_words: [Word]) {
-  ui.row(gap: 1, padding: (2, 0), () => {
-    ui.label(tag, style: tag_style, width: :fixed(13))
-    ui.styled_text(card.highlighted(sentence, new_words), wraps: false, width: :fill)
-    ui.label(sentence.translation, style: muted, width: :percent(38))
-  })
+fn show_tagged(tag: Str, tag_style: Style, sentence: Sentence, new_words: [Word]) {
+  ui.label(tag, style: tag_style, width: :fixed(13))
+  ui.styled_text(card.highlighted(sentence, new_words), wraps: false, width: :fill)
 }

@@ -315,3 +315,20 @@ test "the help explains the editor, and all of it fits on the screen" {
   expect screen.contains("e    Edit it") and screen.contains("a= types ā")
   expect screen.contains("│ course's folder.")
 }
+
+test "a decided sentence with no row is marked on its tab and counted, but a waiting one isn't" {
+  var course = course_of(["le tama", "le fale"], ["le maota", "le fael", "le ava"])
+  course.set_status(said("le maota"), :set_aside(:respectful))
+  course.set_status(said("le fael"), :set_aside(:rejected))
+  var app = App.new(course, samples.sheet_of([said("le fale")]))
+  (key, marked) = each(("2", "le tama"), ("4", "le maota"), ("5", "le fael"))
+  screen = press(edit app, key)
+  expect screen.contains("3 sentences are not in the sheet.")
+  expect screen.lines().filter(line => line.ends_with("not in the sheet")) is [only]
+    and only.contains(marked)
+
+  after = press(edit app, "x3")
+  expect after.contains("2 sentences are not in the sheet.")
+    and after.count("not in the sheet") == 1
+  expect press(edit app, "u").contains("3 sentences are not in the sheet.")
+}
