@@ -16,7 +16,7 @@ pub fn show(edit app: App) {
     is_translation_entered = show_field("Translation", edit draft.translation)
     ui.label("")
     show_preview(draft, app.course)
-    if draft.refusal is some(reason) { ui.text("Not corrected: {reason}.", style: flag) }
+    if draft.refusal is some(reason) { ui.text("Not corrected: {reason}", style: flag) }
     ui.label("")
     ui.text(key_help, style: muted)
 
