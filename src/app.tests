@@ -1,5 +1,9 @@
 import random
-import ./samples { app_of, course_of, said, vocabulary }
+import unicode
+import ./course { Pile }
+import ./decisions
+import ./report
+import ./samples { app_of, course_of, said, sheet_of, vocabulary }
 
 fn is_unchanged(app: App, before: App) -> Bool {
   (app.course, app.history, app.revision, app.notice)
@@ -66,18 +70,26 @@ fn random_text(edit rng: random.Rng) -> Sentence {
   Sentence.new(samoan, ["one", "two"][rng.below(2)]) catch _ { panic("a sample is incomplete") }
 }
 
-fn decide_at_random(edit app: App, edit rng: random.Rng) {
+fn select_at_random(edit app: App, edit rng: random.Rng) -> Sentence? {
   app.open(Tab.all[rng.below(Tab.all.size)])
   app.selected = rng.below(max(app.rows.size, 1))
-  sentence = app.selected_sentence() else return
-  text = random_text(edit rng)
-  match rng.below(10) {
-    0..=3 => app.accept()
-    4 => app.reject()
-    5 => app.save_as_respectful()
-    6 => app.remove()
-    else => app.correct(sentence, text.samoan, text.translation) catch _ {}
+  app.selected_sentence()
+}
+
+fn move_at_random(edit app: App, edit rng: random.Rng) {
+  match rng.below(7) {
+    0 => app.reject()
+    1 => app.save_as_respectful()
+    2 => app.remove()
+    else => app.accept()
   }
+}
+
+fn decide_at_random(edit app: App, edit rng: random.Rng) {
+  sentence = select_at_random(edit app, edit rng) else return
+  if rng.below(10) < 7 { return move_at_random(edit app, edit rng) }
+  text = random_text(edit rng)
+  app.correct(sentence, text.samoan, text.translation) catch _ {}
 }
 
 test "each undo takes back all of a correction, among any other decisions" (seed: u64) {
@@ -95,4 +107,106 @@ test "each undo takes back all of a correction, among any other decisions" (seed
   }
 
   expect not app.can_undo()
+}
+
+// A sentence as the speaker thinks of it: every text that it has had, with the latest last.
+type Lineage { texts: List<Sentence>, pile: Pile? = none }
+
+// Follows the rules for corrections in the slowest way. `accepted` has the latest texts.
+type Model { rows: List<Sentence>, lineages: List<Lineage> = [], accepted: List<Sentence> = [] }
+
+fn Lineage.latest(self) -> Sentence { @texts[@texts.size - 1] }
+
+fn Model.lineage(self, text: Sentence) -> Lineage {
+  @lineages.first_where(one => one.texts.has(text)) else Lineage { texts: [text] }
+}
+
+fn Model.put(edit self, lineage: Lineage) {
+  @lineages.retain(other => not other.texts.any(text => lineage.texts.has(text)))
+  @lineages.push(lineage)
+}
+
+fn Model.is_decided(self, text: Sentence) -> Bool {
+  @accepted.has(text) or @lineage(text).pile is not none
+}
+
+fn plain_samoan(text: Sentence) -> Text { unicode.lower(text.samoan).replace("!", "") }
+
+fn Model.is_respectful(self, text: Sentence) -> Bool {
+  @lineages.any(one => one.pile == :respectful and plain_samoan(one.latest()) == plain_samoan(text))
+}
+
+// Returns false if the correction is refused.
+fn Model.correct(edit self, from: Sentence, to: Sentence) -> Bool {
+  if from == to { return true }
+  (own, other) = (@lineage(from), @lineage(to))
+  if not own.texts.has(to) {
+    if other.latest() != to or (@is_decided(from) and @is_decided(to)) { return false }
+  }
+
+  if @accepted.has(from) and @is_respectful(to) { return false }
+  @put(Lineage { texts: own.texts + other.texts + [to], pile: own.pile else other.pile })
+  @accepted = @accepted.map(one => if one == from { to } else { one })
+  @accepted = @accepted.filter(one => not @is_respectful(one))
+  true
+}
+
+// Other decisions have tests of their own, so the model takes the course's word for them.
+fn Model.follow(edit self, course: Course) {
+  @accepted = course.order.sentences()
+  for one in course.sentences {
+    @put(Lineage { ..@lineage(one), pile: course.piles.get(one) })
+  }
+}
+
+fn Model.check(self, app: App) {
+  given = Set.of(@rows.map(row => @lineage(row).latest()))
+  piled = @lineages.filter(one => one.pile is not none)
+  expect app.course.order.sentences() == @accepted
+  expect app.course.piles == Map.of(piled, one => (one.latest(), one.pile else panic("it's piled")))
+  expect app.course.waiting().filter(one => given.has(one))
+    == given.keys().filter(one => not @is_decided(one))
+  expect app.not_in_sheet == Set.of(@accepted + piled.map(one => one.latest())).difference(given)
+
+  to_fix = report.rows_to_fix(app.course, app.sheet)
+  for at, row in @rows {
+    expect to_fix.contains("Line {at + 2} says") == (@lineage(row).latest() != row)
+  }
+
+  // Text that was corrected is on no tab.
+  for row in Tab.all.flat_map(tab => listing.rows(app.course, tab)) {
+    expect @lineage(row.shown_sentence()).latest() == row.shown_sentence()
+  }
+}
+
+fn flags(course: Course) -> List<Bool> { course.order.steps.map(step => step.is_flagged()) }
+
+test "corrections match a plain model, through other decisions, restarts and new sheets" (
+  seed: u64,
+) {
+  var rng = random.new(seed), model = Model { rows: [] }
+  var app = app_of(course_of([], []))
+  for _ in 0..5 {
+    model.rows = List.filled_by(rng.below(8), _ => random_text(edit rng))
+    resumed = decisions.decode(decisions.encode(app.course), vocabulary("le"), model.rows)
+    app = App.new(resumed.course, sheet_of(model.rows))
+    model.check(app)
+    expect app.course.waiting()
+      .all(one => model.rows.any(row => model.lineage(row).latest() == one))
+
+    for _ in 0..12 {
+      from = select_at_random(edit app, edit rng) else continue
+      if rng.below(3) > 0 {
+        move_at_random(edit app, edit rng)
+        model.follow(app.course)
+      } else {
+        (to, flags_before) = (random_text(edit rng), flags(app.course))
+        is_made = refusal(edit app, from, to.samoan, to.translation) == "none"
+        expect is_made == model.correct(from, to)
+        if to.samoan == from.samoan { expect flags(app.course) == flags_before }
+      }
+
+      model.check(app)
+    }
+  }
 }

@@ -77,4 +77,11 @@ fn main() {
   check_words_taught(0)
   review([("a", "1,000 words in 125 lessons")])
   check_words_taught(sentence_count)
+
+  // A length mark makes the first sentence teach a word that no other has, until it's mended.
+  to_vowel = "2e{"\x1b[D".repeat(7)}"
+  review([("{to_vowel}=", "999 sentences would be flagged"), ("\r", "999 flagged")])
+  check_words_taught(1)
+  review([("{to_vowel}\x7fa\r", "1,000 words in 125 lessons")])
+  check_words_taught(sentence_count)
 }
