@@ -32,12 +32,25 @@ pub fn Course.correct(edit self, sentence: Sentence, text: Sentence) {
       }
   }
 
+  // Correcting only a translation takes nothing out, and changes no flag.
+  claim if text.samoan == sentence.samoan {
+    @order.steps.size == before.size
+      and every at, step in old @order.steps { step.is_flagged() == @order.steps[at].is_flagged() }
+  }
+
   claim if succeeds {
     @piles.get(text) == if pile is none { (old @piles).get(text) } else { pile }
   }
 
   claim every other: Sentence {
     other == sentence or other == text or @piles.get(other) == (old @piles).get(other)
+  }
+
+  // No text that was corrected is forgotten, except the one that this sentence goes back to.
+  claim if succeeds {
+    every one: Sentence {
+      @corrections.has(one) == (one != text and (one == sentence or (old @corrections).has(one)))
+    }
   }
 
   // All of its earlier texts are now read as the new one, and other text is read as it was.
@@ -53,6 +66,7 @@ pub fn Course.correct(edit self, sentence: Sentence, text: Sentence) {
   }
 
   if @objection(sentence, text) is some(objection) { fail objection }
+  prove not (@is_accepted(sentence) and @is_accepted(text))
   @order = @order_if_corrected(sentence, text)
   if @piles.swap_remove(sentence) is some(its_pile) { @piles[text] = its_pile }
 
@@ -74,13 +88,43 @@ fn Course.objection(self, sentence: Sentence, text: Sentence) -> Objection? {
 }
 
 pub fn Course.order_if_corrected(self, sentence: Sentence, text: Sentence) -> Order {
+  claim result.starting == @order.starting
+  claim result.sentences()
+    == if @piles.get(sentence) == :respectful {
+      @order.sentences().filter(one => one.wording != text.wording)
+    } else {
+      @order.sentences().map(one => if one == sentence { text } else { one })
+    }
+
+  claim if not (@is_accepted(sentence) and @is_accepted(text)) {
+    result.steps.all_distinct(step => step.sentence)
+  }
+
+  claim if text.samoan == sentence.samoan {
+    result.steps.size == @order.steps.size
+      and every at, step in @order.steps { step.is_flagged() == result.steps[at].is_flagged() }
+  }
+
   accepted = if @piles.get(sentence) == :respectful {
     @order.sentences().filter(one => one.wording != text.wording)
   } else {
     @order.sentences().map(one => if one == sentence { text } else { one })
   }
 
-  Order.new(@order.starting, accepted)
+  corrected = Order.new(@order.starting, accepted)
+  if text.samoan == sentence.samoan {
+    prove text.wording == sentence.wording
+    prove if @piles.get(sentence) == :respectful {
+      every one in @order.sentences() { one.wording != text.wording }
+    }
+
+    prove if @piles.get(sentence) == :respectful { accepted == @order.sentences() }
+    prove accepted.size == @order.steps.size
+    prove every at, step in @order.steps { step.sentence.samoan == accepted[at].samoan }
+    proof same_samoan_has_same_flags(@order, corrected)
+  }
+
+  corrected
 }
 
 // What a correction overwrites. `rows` has the sentence, and any other that already had the new

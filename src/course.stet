@@ -1,7 +1,9 @@
 // All the contributed sentences, and what the speaker has decided about each.
 part correction
 
-import ./order { Order, inserting_flags_nothing, same_start_flags_nothing }
+import ./order {
+  Order, inserting_flags_nothing, same_samoan_has_same_flags, same_start_flags_nothing,
+}
 import ./sentence { Sentence }
 import ./spelling { Word }
 

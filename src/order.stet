@@ -168,3 +168,13 @@ pub proof fn inserting_flags_nothing(before: Order, after: Order, sentence: Sent
   knowing_more_flags_nothing(before, after, 0, 0, place)
   knowing_more_flags_nothing(before, after, place, place + 1, before.steps.size - place)
 }
+
+// Flags don't depend on the translations.
+pub proof fn same_samoan_has_same_flags(before: Order, after: Order) {
+  require before.starting == after.starting, before.steps.size == after.steps.size
+  require every at, step in before.steps { step.sentence.samoan == after.steps[at].sentence.samoan }
+  claim every at, step in before.steps { step.is_flagged() == after.steps[at].is_flagged() }
+
+  knowing_more_flags_nothing(before, after, 0, 0, before.steps.size)
+  knowing_more_flags_nothing(after, before, 0, 0, before.steps.size)
+}

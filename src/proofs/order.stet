@@ -45,7 +45,7 @@ proof fn taught_keeps_the_rule(order: Order, end: Int) {
 
 proof fn knowing_more_at_one_step(before: Order, after: Order, from: Int, to: Int) {
   require 0 <= from < before.steps.size, 0 <= to < after.steps.size
-  require before.steps[from].sentence == after.steps[to].sentence
+  require before.steps[from].sentence.samoan == after.steps[to].sentence.samoan
   require knows_as_much(before, after, from, to)
   claim before.steps[from].is_flagged() or not after.steps[to].is_flagged()
   claim knows_as_much(before, after, from + 1, to + 1)
@@ -57,13 +57,13 @@ proof fn knowing_more_at_one_step(before: Order, after: Order, from: Int, to: In
   }
 }
 
-// Take `count` sentences in a row that two orders share. If learners come to them in `after`
-// knowing all that they knew in `before`, none of those sentences gains a flag, and no word is
-// lost.
+// Take `count` sentences in a row whose Samoan two orders share. If learners come to them in
+// `after` knowing all that they knew in `before`, none of those sentences gains a flag, and no word
+// is lost.
 proof fn knowing_more_flags_nothing(before: Order, after: Order, from: Int, to: Int, count: Int) {
   require count >= 0, 0 <= from <= before.steps.size - count, 0 <= to <= after.steps.size - count
   require every at in from..from + count {
-    before.steps[at].sentence == after.steps[at - from + to].sentence
+    before.steps[at].sentence.samoan == after.steps[at - from + to].sentence.samoan
   }
 
   require knows_as_much(before, after, from, to)
