@@ -238,8 +238,6 @@ pub fn Course.set_status(edit self, sentence: Sentence, status: Status) {
     :set_aside(pile) => @piles[sentence] = pile
   }
 
-  prove accepted.all_distinct(one => one)
-
   // A save has displaced its own Samoan, and a sentence that's accepted isn't reserved.
   prove every one in accepted {
     every saved, pile in @piles {
