@@ -80,6 +80,9 @@ A decided sentence that no row gives any longer is marked "not in the sheet" on 
 screen counts them. It's never matched to a row by guesswork. If its row was fixed, make the same
 correction, and the two become one.
 
+A version of the program from before the editor drops the record of corrections when it saves, so
+everyone who shares a folder should update.
+
 ## What's proved and what's tested
 Proved:
 - **Marks.** Ordinary text is split into its runs of letters and glottal stops, in lower case, and
@@ -92,10 +95,16 @@ Proved:
 - **Flags.** An accepted sentence is flagged exactly when it has two or more new words. Removing a
   sentence flags none ahead of it, and accepting one flags none at all.
 - **Decisions.** A sentence can be accepted exactly when it has at most one new word, and is neither
-  reserved nor accepted already. Deciding about one sentence leaves the others in their order and
-  their piles, except that saving it as respectful takes out all those with the same Samoan. A
-  rejected or respectful sentence is never among the accepted ones, and nor is the Samoan of a
-  respectful one.
+  reserved nor accepted already. Accepting, removing or setting aside one sentence leaves the others
+  in their order and their piles, except that saving it as respectful takes out all those with the
+  same Samoan. A rejected or respectful sentence is never among the accepted ones, and nor is the
+  Samoan of a respectful one.
+- **Corrections.** Once text has passed a row's checks, it's refused in just the three cases above,
+  and then the course is unchanged. Otherwise it takes the old text's place in the lessons or its
+  pile. The lessons keep their order, and lose only Samoan that's now respectful. Correcting only a
+  translation changes no flag. Text that's on record as corrected is never a sentence of the course,
+  and no decision takes it off the record but correcting it back. Undo, and keeping that record from
+  one run to the next, are only tested.
 - **The queue.** Every offer is a waiting sentence that isn't reserved, with exactly one unfamiliar
   word at the place where it would go. Every such sentence that fits at the end is offered, and so
   is every repair, ahead of the first flagged sentence that it helps. None is offered twice. Repairs
@@ -113,10 +122,13 @@ Only tested:
   what you typed, with its spaces tidied.
 - Finding the unlocks and revisits, breaking ties, the words needed, and writing the chosen
   sentences into lessons.txt. Each is compared with a slow, plain model on random courses.
-- The screen, what each key does, and undo. That includes putting an accepted sentence at the place
-  that the queue found for it, from any tab.
+- A corrected sentence's turn among the rows, the rows to fix, and which sentences are not in the
+  sheet. Each is compared with a slow, plain model, through restarts and changes to the sheet.
+- The screen, the editor and its preview, what each key does, and undo. That includes putting an
+  accepted sentence at the place that the queue found for it, from any tab.
 - Marking a decision as unsaved, reading saved decisions back, and saving through kills, power cuts
   and a full disk.
 
 Checked as it runs: that a decision is about one of the course's sentences and a place that exists,
-that undo never accepts a reserved sentence, and that decisions.json lists no sentence twice.
+that undo never accepts a reserved sentence, and that decisions.json lists no sentence twice, and
+none that it also has as corrected.
