@@ -1,10 +1,11 @@
 # Notes
 
 ## Open questions
-- **Should a damaged row be read as its correction?** Taken as no. If "?O le maota." was corrected
-  in the program and that row returns to the sheet, it stops the program like any damaged row.
-- **Should `e` work on the words needed?** Taken as yes, since a typo often shows up there as a rare
-  word. It opens the example sentence that's shown.
+- **Should a rejected row's translation be an "Also"?** Taken as no, in the lessons and on the card.
+  The sheet still gives it, but printing it would put a rejected sentence in a lesson, against
+  rule 5. So rejecting a row is how to keep a bad translation from learners.
+- **Should an accepted sentence whose row was deleted be an "Also" of another?** Taken as no, since
+  the sheet no longer gives it. It keeps its own entry, which lists what the sheet does give.
 
 ## Rules that must always hold
 1. No sentence in the lessons has more than one word that I haven't met in the starting vocabulary
@@ -21,6 +22,8 @@
 8. Text that I corrected never comes back, on any tab or in the lessons, unless I undo that or
    correct it back.
 9. A correction never reorders the lessons, and correcting only a translation changes no flag.
+10. A sentence never shows the same translation twice, counting its own.
+11. Other translations take no place in a lesson, and change no flag, new word or offer.
 
 ## Other rules
 - The one-word rule doesn't cover the unit on respectful speech. That unit follows the lessons, and
@@ -51,6 +54,8 @@
   are still refused for other sentences, and a row that brings one back is read as the latest.
 - When two sentences become one, it has the earlier texts of both. The respectful and rejected
   sentences are in the order of their first rows, so it may move up among them.
+- A damaged row stops the program even if it's an earlier text of a corrected sentence.
+- On the words needed, `e` opens the example sentence that's shown.
 - Typing that's tidied back to the same text is no correction, and leaves nothing to undo.
 - A sentence that was saved with damaged marks needs them mended in any correction, even of its
   translation. If it's respectful, it doesn't cover its corrected row until then.
@@ -64,6 +69,8 @@
   stays on its tab, even if that's Respectful, and can be saved or rejected. Accepting it is
   refused, with the reason.
 - A rejection covers just that sentence, since its translation may have been the reason.
+- A translation that several rows give is listed among the others at the first of those rows.
+- A flagged sentence's card has its other translations. A repair's card has them only in the queue.
 - A decisions.json with an accepted sentence that's reserved opens with that one taken out, and the
   screen says so. That can't be undone, and it's saved with the next decision.
 - Only the sheet's first row is a heading. A second one, as from joining two sheets, is a sentence.
