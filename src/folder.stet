@@ -42,7 +42,7 @@ fn read_course(folder: Path) -> (Resumed, Sheet, OwnDecisions) {
   contributed = sheet.sentences()
   saved = io.read("{folder}/{decisions_file}") catch io.Error { reason: :missing, .. } {
     fresh = Course.new(starting, contributed)
-    refuse_other_lessons(folder, fresh)
+    refuse_other_lessons(folder, fresh, sheet)
     return (Resumed { course: fresh }, sheet, OwnDecisions {})
   }
 
@@ -76,9 +76,9 @@ fn read_contributions(folder: Path) -> (Set<Word>, Sheet) {
 }
 
 // Lessons with no decisions behind them are someone's own, or the last copy of a course.
-fn refuse_other_lessons(folder: Path, fresh: Course) {
+fn refuse_other_lessons(folder: Path, fresh: Course, sheet: Sheet) {
   found = io.read("{folder}/{lessons_file}") catch io.Error { reason: :missing, .. } { return }
-  if found.is_empty() or found == report.lessons(fresh).bytes { return }
+  if found.is_empty() or found == report.lessons(fresh, sheet).bytes { return }
   fail Failure { message: "there's no {decisions_file}, so move {lessons_file} away to start anew" }
 }
 
@@ -115,7 +115,7 @@ pub fn write_reports(folder: Path, course: Course, sheet: Sheet, own: OwnDecisio
   claim before io.save(_, _, _) { refuse_other_decisions returned _ }
 
   _ = refuse_other_decisions(folder, own)
-  write_report("{folder}/{lessons_file}", report.lessons(course))
+  write_report("{folder}/{lessons_file}", report.lessons(course, sheet))
   write_report("{folder}/{words_file}", report.words_needed(course))
   write_report("{folder}/{rows_file}", report.rows_to_fix(course, sheet))
 }

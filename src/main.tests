@@ -597,3 +597,121 @@ test "whatever fails in saving a correction, the course opens with all of it or 
     expect lines_to_fix().has(2) == is_corrected
   })
 }
+
+const child = "ʻO le tama.,The child."
+const son = "ʻO le tama.,The son."
+
+// The text of a lessons.txt with one lesson, whose entries have these lines.
+fn first_lesson(entries: [List<Text>]) -> Text {
+  "Lesson 1\n========\n\n{entries.map(lines => lines.join("\n    ")).join("\n\n")}\n"
+}
+
+test "a lesson lists the other translations, whether or not they're accepted" with scenarios {
+  with_rows([boy, child, son], () => {
+    program = open_course()
+    expect shows(program, "Queue: 1 of 3") and screen_of(program).contains("│ The boy.")
+    press(program, down, "│ The child.")
+    press(program, "a3", "Waiting: 1 of 2")
+    expect screen_of(program).count("practice      ʻO le tama.") == 2
+    taught = """
+      Lesson 1
+      ========
+
+      ʻO le tama.
+          The child.
+          Also: The boy.
+          Also: The son.
+          New: tama
+
+      """
+    expect file("lessons.txt") == taught
+
+    press(program, "a", "Waiting: 1 of 1")
+    expect file("lessons.txt")
+      == "{taught}\nʻO le tama.\n    The boy.\n    Also: The child.\n    Also: The son.\n    Practice\n"
+    quit(program)
+  })
+}
+
+test "a translation is listed once, however its Samoan's marks were typed" with scenarios {
+  boat = "ʻO le vaʻa.,The boat."
+  with_rows([boat, "'O le va'a.,The canoe.", "ʻO le va’a.,The canoe.", boat], () => {
+    program = open_course()
+    press(program, "a", "Accepted")
+    expect file("lessons.txt")
+      == first_lesson([["ʻO le vaʻa.", "The boat.", "Also: The canoe.", "New: vaʻa"]])
+    quit(program)
+  })
+}
+
+test "other capitals, punctuation or marks give no other translation" with scenarios {
+  with_rows(
+    [boy, "ʻO le tama?,The boy?", "ʻo le tama.,The lad.", "ʻO le tamā.,The father."],
+    () => {
+      program = open_course()
+      press(program, "a", "Accepted: ʻO le tama.")
+      expect file("lessons.txt") == first_lesson([["ʻO le tama.", "The boy.", "New: tama"]])
+      quit(program)
+    },
+  )
+}
+
+test "another translation comes and goes with its row, at the next start" with scenarios {
+  with_rows([house], () => {
+    first = open_course()
+    press(first, "a", "Accepted")
+    quit(first)
+    before = written_files()
+
+    write_sheet([house, "ʻO le fale.,The building."])
+    second = open_course()
+    expect file("lessons.txt")
+      == first_lesson([["ʻO le fale.", "The house.", "Also: The building.", "New: fale"]])
+    quit(second)
+    expect file("decisions.json") == before[0]
+
+    write_sheet([house])
+    quit(open_course())
+    expect written_files() == before
+  })
+}
+
+test "the unit on respectful speech lists no other translation" with scenarios {
+  with_rows(["ʻO le maota.,The residence.", "ʻO le maota.,The chief's house."], () => {
+    program = open_course()
+    press(program, "s", "Saved for respectful speech")
+    expect file("lessons.txt") == """
+      There are no lessons yet.
+
+      Respectful speech
+      =================
+
+      ʻO le maota.
+          The residence.
+          New: maota
+
+      """
+    quit(program)
+  })
+}
+
+test "a translation that's rejected or corrected leaves the lesson, until that's undone"
+    with scenarios {
+  with_rows([boy, "ʻO le tama.,The chlid.", son], () => {
+    program = open_course()
+    press(program, "a3", "│ The chlid.")
+    before = file("lessons.txt")
+    (keys, notice, in_its_place) = each(
+      (Text("r"), "Rejected:", ""),
+      (retranslate("The child."), "Corrected:", "    Also: The child.\n"),
+      (retranslate("The boy."), "Corrected:", ""),
+      (Text("e\x1b[D=\r"), "Corrected: ʻO le tamā.", ""),
+    )
+    press(program, keys, notice)
+    expect before.contains("chlid")
+    expect file("lessons.txt") == before.replace("    Also: The chlid.\n", in_its_place)
+    press(program, "u", "Undone")
+    expect file("lessons.txt") == before
+    quit(program)
+  })
+}

@@ -1,7 +1,6 @@
 // What volunteers take away: the lessons, the words that need examples, and the rows to fix.
 import unicode
 import ./course { Course }
-import ./order { Step }
 import ./sentence { Sentence }
 import ./sheet { Sheet }
 import ./shortage
@@ -9,11 +8,10 @@ import ./spelling { Word }
 
 pub const sentences_per_lesson = 8
 
-pub fn lessons(course: Course) -> Text {
+pub fn lessons(course: Course, sheet: Sheet) -> Text {
   var sections = List<Text>()
-  taught = course.order.taught()
-  for steps in taught.chunks(sentences_per_lesson) {
-    sections.push(lesson(sections.size + 1, steps))
+  for entries in taught_entries(course, sheet).chunks(sentences_per_lesson) {
+    sections.push(section("Lesson {sections.size + 1}", entries))
   }
 
   if sections.is_empty() { sections.push("There are no lessons yet.\n") }
@@ -22,8 +20,10 @@ pub fn lessons(course: Course) -> Text {
   sections.join("\n")
 }
 
-fn lesson(number: Int, steps: [Step]) -> Text {
-  section("Lesson {number}", steps.map(step => entry(step.sentence, step.new_words)))
+fn taught_entries(course: Course, sheet: Sheet) -> List<Text> {
+  taught = course.order.taught()
+  others = sheet.other_translations(course, taught.map(step => step.sentence))
+  List.filled_by(taught.size, at => entry(taught[at].sentence, taught[at].new_words, others[at]))
 }
 
 fn respectful_unit(course: Course) -> Text {
@@ -42,9 +42,10 @@ fn section(title: Str, entries: [Text]) -> Text {
   "{title}\n{"=".repeat(title.size)}\n\n{entries.join("\n")}"
 }
 
-fn entry(sentence: Sentence, new_words: [Word]) -> Text {
+fn entry(sentence: Sentence, new_words: [Word], other_translations: [Text] = []) -> Text {
+  also = other_translations.map(translation => "    Also: {translation}\n").join("")
   note = if new_words.is_empty() { "Practice" } else { "New: {new_words.join(", ")}" }
-  "{sentence.samoan}\n    {sentence.translation}\n    {note}\n"
+  "{sentence.samoan}\n    {sentence.translation}\n{also}    {note}\n"
 }
 
 pub const shortage_key = "These words have fewer than {shortage.examples_wanted} usable sentences. "

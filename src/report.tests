@@ -1,10 +1,12 @@
-import ./samples { as_written, course_of, random_course, said, sheet_of }
+import ./samples { as_written, course_of, random_course, said, sheet_for, sheet_of }
+
+fn lessons_of(course: Course) -> Text { lessons(course, sheet_for(course)) }
 
 test "the lessons leave out flagged and rejected sentences, and end with respectful speech" {
   var course = course_of(["le tama", "sau le teine", "tama"], ["afio le tama aliʻi", "le fael"])
   course.set_status(said("afio le tama aliʻi"), :set_aside(:respectful))
   course.set_status(said("le fael"), :set_aside(:rejected))
-  expect lessons(course) == """
+  expect lessons_of(course) == """
     Draft: 1 flagged sentence is left out.
 
     Lesson 1
@@ -29,7 +31,7 @@ test "the lessons leave out flagged and rejected sentences, and end with respect
 }
 
 test "the ninth sentence begins the second lesson" {
-  text = lessons(course_of(["a", "e", "i", "sau tama", "o", "u", "fa", "ga", "la", "mo"], []))
+  text = lessons_of(course_of(["a", "e", "i", "sau tama", "o", "u", "fa", "ga", "la", "mo"], []))
   expect text.ends_with("New: la\n\nLesson 2\n========\n\nmo\n    (mo)\n    New: mo\n")
 }
 
@@ -78,13 +80,13 @@ test "each row with earlier text is listed in the sheet's order, with the latest
 }
 
 test "an empty course says so" {
-  expect lessons(course_of([], [])) == "There are no lessons yet.\n"
+  expect lessons_of(course_of([], [])) == "There are no lessons yet.\n"
   expect words_needed(course_of([], [])) == "Every word has enough example sentences.\n"
 }
 
 // Returns the heading, the Samoan and the note of each sentence that's printed.
 fn printed_entries(course: Course) -> List<(Text, Text, Text)> {
-  text = lessons(course)
+  text = lessons_of(course)
   lines = text.lines()
   var entries = List<(Text, Text, Text)>(), heading = ""
   for at, line in lines {

@@ -29,8 +29,10 @@ pub fn sheet_of(sentences: [Sentence]) -> Sheet {
   }))
 }
 
-// An app whose sheet has a row for each of the course's sentences.
-pub fn app_of(made: Course) -> App { App.new(made, sheet_of(made.sentences.keys())) }
+// A sheet with a row for each of the course's sentences.
+pub fn sheet_for(made: Course) -> Sheet { sheet_of(made.sentences.keys()) }
+
+pub fn app_of(made: Course) -> App { App.new(made, sheet_for(made)) }
 
 // Generated sentences use few words, so that they overlap. Most differ only by a mark.
 pub table DrawnWord | spelling: Str {

@@ -32,3 +32,20 @@ pub fn Sheet.missing(self, course: Course) -> Set<Sentence> {
 
   found
 }
+
+// Returns, for each sentence, the other translations that the rows give for exactly its Samoan, in
+// the rows' order. A row is read as its latest text, and gives nothing if that's been set aside.
+pub fn Sheet.other_translations(self, course: Course, sentences: [Sentence]) -> List<List<Text>> {
+  var by_samoan = Map.of(sentences, one => (one.samoan, Set<Text>()))
+  for row in @rows {
+    given = course.corrections.get(row.sentence) else row.sentence
+    if edit by_samoan.get(given.samoan) is some(translations) and not course.piles.has(given) {
+      translations.add(given.translation)
+    }
+  }
+
+  sentences.map(one => {
+    translations = by_samoan.get(one.samoan) else panic("every sentence's Samoan is a key")
+    translations.keys().filter(translation => translation != one.translation)
+  })
+}

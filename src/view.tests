@@ -151,8 +151,8 @@ table Keystroke | keys: Str {
 }
 
 // Reads the printed lessons as a learner would, with none of the program's idea of a word.
-fn read_as_learner(course: Course) {
-  (lessons, _) = report.lessons(course).cut_text("Respectful speech")
+fn read_as_learner(app: App) {
+  (lessons, _) = report.lessons(app.course, app.sheet).cut_text("Respectful speech")
   lines = lessons.lines()
   var known = Set<Text>()
   known.add("le")
@@ -162,7 +162,7 @@ fn read_as_learner(course: Course) {
     known_before = known.size
     for word in samoan.split(' ') { known.add(word) }
     expect known.size <= known_before + 1
-    expect not course.piles.has(said(samoan))
+    expect not app.course.piles.has(said(samoan))
   }
 }
 
@@ -176,7 +176,7 @@ test "no keys break the printed lessons, and all of them can be undone" (
   var app = app_of(start)
   for keystroke in keystrokes {
     _ = press(edit app, keystroke.keys)
-    read_as_learner(app.course)
+    read_as_learner(app)
   }
 
   while app.can_undo() { app.undo() }
@@ -213,7 +213,7 @@ test "no keys print the same Samoan in a lesson and as respectful, and all can b
     _ = press(edit app, ["a", "a", "a", "s", "r", "x"][rng.below(6)])
     if app.course != before { earlier.push(before) }
 
-    printed = report.lessons(app.course)
+    printed = report.lessons(app.course, app.sheet)
     (lessons, respectful) = printed.cut_text("Respectful speech")
     saved = plain_samoan(respectful else "")
     expect saved.size == app.course.pile(:respectful).size
