@@ -63,6 +63,13 @@ pub fn App.select_next_flag(edit self) {
 
 pub fn App.selected_sentence(self) -> Sentence? { (try @rows.get(@selected)).sentence() }
 
+// Returns those of the selected sentence, on the two tabs that show them.
+pub fn App.other_translations(self) -> List<Text> {
+  if @tab is not :queue | :lessons { return [] }
+  sentence = @selected_sentence() else return []
+  @sheet.other_translations(@course, [sentence])[0]
+}
+
 pub fn App.accept(edit self) {
   sentence = @selected_sentence() else return
   place = if @rows[@selected] is :offer(offer) { offer.place } else { @course.order.steps.size }

@@ -13,15 +13,18 @@ pub const flag = Style { color: :red, bold: true }
 // This isn't underlined or in italics, which would make the marks harder to see.
 pub const new_word = Style { color: :yellow, bold: true }
 
-pub fn show(row: Row) {
+pub fn show(row: Row, other_translations: [Text]) {
   match row {
-    :offer(offer) => show_offer(offer)
-    :taught(step, lesson) => show_standing(step.sentence, step.new_words, "In lesson {lesson}.")
+    :offer(offer) => show_offer(offer, other_translations)
+    :taught(step, lesson) => {
+      show_standing(step.sentence, step.new_words, "In lesson {lesson}.", other_translations)
+    }
     :flagged(step) => {
       show_standing(
         step.sentence,
         step.new_words,
         "Flagged, and left out of the lessons until it has just one new word.",
+        other_translations,
       )
     }
     :unplaced(sentence, new_words) => show_standing(sentence, new_words, prospect(new_words.size))
@@ -42,8 +45,8 @@ table prospect(new_word_count: Size) -> Str {
   else => "It has too many new words to be accepted yet."
 }
 
-fn show_offer(offer: Offer) {
-  show_sentence(offer.sentence, [offer.word])
+fn show_offer(offer: Offer, other_translations: [Text]) {
+  show_sentence(offer.sentence, [offer.word], other_translations)
   show_words("New word", [offer.word])
   if offer.repairs is some(flagged) {
     show_fact("Needed by", flagged.samoan)
@@ -54,8 +57,13 @@ fn show_offer(offer: Offer) {
   }
 }
 
-fn show_standing(sentence: Sentence, new_words: [Word], standing: Str) {
-  show_sentence(sentence, new_words)
+fn show_standing(
+  sentence: Sentence,
+  new_words: [Word],
+  standing: Str,
+  other_translations: [Text] = [],
+) {
+  show_sentence(sentence, new_words, other_translations)
   show_new_words(new_words)
   ui.label("")
   ui.text(standing)
@@ -68,10 +76,11 @@ fn show_shortage(short: Shortage) {
   show_fact("Stuck", "{short.stuck} that no order reaches one new word at a time")
 }
 
-fn show_sentence(sentence: Sentence, new_words: [Word]) {
+fn show_sentence(sentence: Sentence, new_words: [Word], other_translations: [Text] = []) {
   ui.styled_text(highlighted(sentence, new_words))
   ui.text(sentence.translation)
   ui.label("")
+  if not other_translations.is_empty() { show_fact("Also", other_translations.join(" / ")) }
 }
 
 pub fn highlighted(sentence: Sentence, new_words: [Word]) -> List<Run> {

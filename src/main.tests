@@ -606,11 +606,20 @@ fn first_lesson(entries: [List<Text>]) -> Text {
   "Lesson 1\n========\n\n{entries.map(lines => lines.join("\n    ")).join("\n\n")}\n"
 }
 
-test "a lesson lists the other translations, whether or not they're accepted" with scenarios {
+// Returns what follows the label on the card's Also line.
+fn also_on_card(program: HostProcess) -> Text? {
+  (_, rest) = screen_of(program).cut_text("│ Also ")
+  Text((try rest).cut_text("│").0.trim())
+}
+
+test "a lesson and a card list the other translations, whether or not they're accepted"
+    with scenarios {
   with_rows([boy, child, son], () => {
     program = open_course()
     expect shows(program, "Queue: 1 of 3") and screen_of(program).contains("│ The boy.")
+    expect also_on_card(program) == "The child. / The son."
     press(program, down, "│ The child.")
+    expect also_on_card(program) == "The boy. / The son."
     press(program, "a3", "Waiting: 1 of 2")
     expect screen_of(program).count("practice      ʻO le tama.") == 2
     taught = """
@@ -627,8 +636,10 @@ test "a lesson lists the other translations, whether or not they're accepted" wi
     expect file("lessons.txt") == taught
 
     press(program, "a", "Waiting: 1 of 1")
-    expect file("lessons.txt")
-      == "{taught}\nʻO le tama.\n    The boy.\n    Also: The child.\n    Also: The son.\n    Practice\n"
+    practice = "ʻO le tama.\n    The boy.\n    Also: The child.\n    Also: The son.\n    Practice\n"
+    expect file("lessons.txt") == "{taught}\n{practice}"
+    press(program, "2{down}", "Lessons: 2 of 2")
+    expect also_on_card(program) == "The child. / The son."
     quit(program)
   })
 }
@@ -645,15 +656,19 @@ test "a translation is listed once, however its Samoan's marks were typed" with 
 }
 
 test "other capitals, punctuation or marks give no other translation" with scenarios {
-  with_rows(
-    [boy, "ʻO le tama?,The boy?", "ʻo le tama.,The lad.", "ʻO le tamā.,The father."],
-    () => {
-      program = open_course()
-      press(program, "a", "Accepted: ʻO le tama.")
-      expect file("lessons.txt") == first_lesson([["ʻO le tama.", "The boy.", "New: tama"]])
-      quit(program)
-    },
-  )
+  question = "ʻO le tama?,The boy?"
+  with_rows([boy, question, "ʻo le tama.,The lad.", "ʻO le tamā.,The father."], () => {
+    program = open_course()
+    for number in 1..=4 {
+      expect shows(program, "Queue: {number} of 4") and also_on_card(program) is none
+      program.type_text(down)
+    }
+
+    press(program, "1a2", "Lessons: 1 of 1")
+    expect also_on_card(program) is none
+    expect file("lessons.txt") == first_lesson([["ʻO le tama.", "The boy.", "New: tama"]])
+    quit(program)
+  })
 }
 
 test "another translation comes and goes with its row, at the next start" with scenarios {

@@ -117,7 +117,8 @@ fn show_rows(edit app: App) {
   }
 
   title = "{app.tab.title}: {app.selected + 1} of {app.rows.size}"
-  ui.panel(title, padding: (1, 0), () => card.show(app.rows[app.selected]))
+  other_translations = app.other_translations()
+  ui.panel(title, padding: (1, 0), () => card.show(app.rows[app.selected], other_translations))
   app.selected = ui.list(app.tab.name, app.rows.size, app.selected, at => {
     row = app.rows[at]
     show_row(row, row.sentence() is some(sentence) and app.not_in_sheet.has(sentence))

@@ -332,3 +332,45 @@ test "a decided sentence with no row is marked on its tab and counted, but a wai
     and after.count("not in the sheet") == 1
   expect press(edit app, "u").contains("3 sentences are not in the sheet.")
 }
+
+// Returns the lines inside the card's border.
+fn card_lines(screen: Str) -> List<Text> {
+  screen.lines().filter_map(line => Text((try line.strip_prefix("│")).trim_suffix("│").trim()))
+}
+
+test "other translations take one line of the card, which is cut short" {
+  translations = [Text("the boy"), "the child", "the very ".repeat(9) + "young son"]
+  var app =
+    app_of(Course.new(vocabulary("le"), translations.map(one => Sentence.new("le tama", one))))
+  expect card_lines(press(edit app, "")) == [
+    "le tama",
+    "the boy",
+    "",
+    "Also        the child / the very the very the very the very the very the ve…",
+    "New word    tama",
+    "Unlocks     –",
+    "Revisits    –",
+  ]
+}
+
+test "only the queue and the lessons show other translations, even of a flag or a repair" {
+  var course = course_of(["sau le tama"], ["le tama", "le fale", "le maota"])
+  course.set_status(said("le fale"), :set_aside(:rejected))
+  course.set_status(said("le maota"), :set_aside(:respectful))
+  rows = course.sentences.keys().flat_map(one => [one, Sentence.new(one.samoan, "another")])
+  var app = App.new(
+    Course.resume(vocabulary("le"), rows, course.order.sentences(), course.piles, Map()),
+    samples.sheet_of(rows),
+  )
+  tab = each(Tab.all)
+  app.open(tab)
+  expect not app.rows.is_empty()
+  for at in 0..app.rows.size {
+    app.selected = at
+    lines = card_lines(press(edit app, ""))
+
+    // The one other row for "le fale" is rejected.
+    is_shown = tab is :queue | :lessons and lines[0] != "le fale"
+    expect lines.any(line => line.starts_with("Also")) == is_shown
+  }
+}
