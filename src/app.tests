@@ -65,9 +65,10 @@ test "a corrected sentence stays selected, wherever it now ranks" {
 }
 
 // There are so few of these that corrections often meet each other's texts.
-fn random_text(edit rng: random.Rng) -> Sentence {
+fn random_text(edit rng: random.Rng, translation_count: Size = 2) -> Sentence {
   samoan = ["le tama", "Le tama!", "le tamā", "sau le tama", "sau le tamā"][rng.below(5)]
-  Sentence.new(samoan, ["one", "two"][rng.below(2)]) catch _ { panic("a sample is incomplete") }
+  translation = ["one", "two", "One", "three"][rng.below(translation_count)]
+  Sentence.new(samoan, translation) catch _ { panic("a sample is incomplete") }
 }
 
 fn select_at_random(edit app: App, edit rng: random.Rng) -> Sentence? {
@@ -159,7 +160,43 @@ fn Model.follow(edit self, course: Course) {
   }
 }
 
+fn Model.other_translations(self, sentence: Sentence) -> List<Text> {
+  var found = List<Text>()
+  for row in @rows {
+    lineage = @lineage(row)
+    given = lineage.latest()
+    if given.samoan == sentence.samoan and given != sentence and lineage.pile is none {
+      found.push_unique(given.translation)
+    }
+  }
+
+  found
+}
+
+fn Model.check_other_translations(self, app: App) {
+  var expected = List<Text>()
+  for at, step in app.course.order.taught() {
+    if at % 8 == 0 { expected.push("Lesson {at / 8 + 1}") }
+    expected.push(step.sentence.samoan)
+    expected.push("    {step.sentence.translation}")
+    expected.extend(@other_translations(step.sentence).map(other => "    Also: {other}"))
+    expected.push(if step.new_words is [word] { "    New: {word}" } else { "    Practice" })
+  }
+
+  (lessons, respectful) = report.lessons(app.course, app.sheet).cut_text("Respectful speech")
+  printed = lessons.lines().filter(line => {
+    not line.is_empty() and not ["=", "Draft: ", "There are no"].any(mark => line.starts_with(mark))
+  })
+
+  expect printed.join("\n") == expected.join("\n")
+  expect not (respectful else "").contains("Also")
+  if app.tab is :queue | :lessons and app.selected_sentence() is some(sentence) {
+    expect app.other_translations() == @other_translations(sentence)
+  }
+}
+
 fn Model.check(self, app: App) {
+  @check_other_translations(app)
   given = Set.of(@rows.map(row => @lineage(row).latest()))
   piled = @lineages.filter(one => one.pile is not none)
   expect app.course.order.sentences() == @accepted
@@ -184,10 +221,13 @@ fn flags(course: Course) -> List<Bool> { course.order.steps.map(step => step.is_
 test "corrections match a plain model, through other decisions, restarts and new sheets" (
   seed: u64,
 ) {
+  // With two translations, corrections meet more often. With four, the others have an order.
+  translation_count = each(2, 4)
   var rng = random.new(seed), model = Model { rows: [] }
   var app = app_of(course_of([], []))
   for _ in 0..5 {
-    model.rows = List.filled_by(rng.below(8), _ => random_text(edit rng))
+    row_count = rng.below(4 * translation_count)
+    model.rows = List.filled_by(row_count, _ => random_text(edit rng, translation_count))
     resumed = decisions.decode(decisions.encode(app.course), vocabulary("le"), model.rows)
     app = App.new(resumed.course, sheet_of(model.rows))
     model.check(app)
@@ -200,7 +240,7 @@ test "corrections match a plain model, through other decisions, restarts and new
         move_at_random(edit app, edit rng)
         model.follow(app.course)
       } else {
-        (to, flags_before) = (random_text(edit rng), flags(app.course))
+        (to, flags_before) = (random_text(edit rng, translation_count), flags(app.course))
         is_made = refusal(edit app, from, to.samoan, to.translation) == "none"
         expect is_made == model.correct(from, to)
         if to.samoan == from.samoan { expect flags(app.course) == flags_before }

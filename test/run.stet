@@ -15,10 +15,12 @@ fn word(number: Size) -> Text {
   digits.bytes.map(digit => syllables[digit - '0']).join("")
 }
 
-fn write_course() {
+fn write_course(translations: [Str]) {
   var sheet = "samoan,translation\n"
-  for number in reverse 1..=sentence_count {
-    sheet.add("'O le {word(number - 1)} ma le {word(number)}.,Sentence {number}.\n")
+  for translation in translations {
+    for number in reverse 1..=sentence_count {
+      sheet.add("'O le {word(number - 1)} ma le {word(number)}.,{translation} {number}.\n")
+    }
   }
 
   io.make_folders("course")
@@ -69,8 +71,16 @@ fn check_words_taught(expected: Size) {
   }
 }
 
+fn check_other_translations() {
+  lessons = io.read_text("course/lessons.txt")
+  for number in 1..=sentence_count {
+    lines = "Sentence {number}.\n    Also: Second {number}.\n    Also: Third {number}.\n    New: "
+    if not lessons.contains(lines) { panic("the lessons don't have {lines}") }
+  }
+}
+
 fn main() {
-  write_course()
+  write_course(["Sentence"])
   review(List.filled_by(sentence_count, at => (Text("a"), "Accepted: ʻO le {word(at)} ma")))
   check_words_taught(sentence_count)
   review([("2x", "999 flagged")])
@@ -84,4 +94,9 @@ fn main() {
   check_words_taught(1)
   review([("{to_vowel}\x7fa\r", "1,000 words in 125 lessons")])
   check_words_taught(sentence_count)
+
+  write_course(["Second", "Sentence", "Third", "Second"])
+  review([("2", "Second 1. / Third 1.")])
+  check_words_taught(sentence_count)
+  check_other_translations()
 }
