@@ -19,6 +19,9 @@ pub type Sentence {
   claim @wording == words_in(@samoan).join(" ")
   claim not @words.is_empty()
 
+  // The words' order follows from the text too, so two sentences with one text are equal.
+  claim @words == Set.of(words_in(@samoan)).keys()
+
 pub spec fn words_in(samoan: Str) -> List<Word> { words_if_returned(samoan) else [] }
 
 // A proof takes this to be none if the call runs out of memory, so it needn't rule that out.
