@@ -57,6 +57,26 @@ capitals, punctuation or translations. While one is saved as respectful, the oth
 they're never offered, and can't be accepted. Saving it takes any accepted ones out of the lessons,
 so that they wait again, and one undo puts them back.
 
+## Other translations
+If the sheet gives a sentence's Samoan with other translations, its lesson lists each of them once,
+in the sheet's order:
+
+    ʻO le tama.
+        The child.
+        Also: The boy.
+        Also: The son.
+        New: tama
+
+You needn't accept those rows. They take no place in a lesson, and change no flag, new word or
+offer. If two are accepted, each lists the other's translation. On the Queue and Lessons tabs, the
+card's Also line has the same translations, and is cut short if they don't fit. The unit on
+respectful speech lists none.
+
+Here the Samoan has to be exactly the same text, once its marks and spaces are tidied, so other
+capitals or punctuation don't match. Translations are compared exactly too. A corrected row gives
+its latest text, and a rejected row gives nothing, so reject a translation to keep it from learners.
+Rows that you add or delete show at the next start.
+
 ## Correcting a sentence
 `e` opens the selected sentence in an editor. Arrows, Backspace and pasting work, and letters are
 never commands. Tab changes field, Enter confirms and Esc cancels. In the Samoan, `=` typed straight
@@ -109,6 +129,10 @@ Proved:
   word at the place where it would go. Every such sentence that fits at the end is offered, and so
   is every repair, ahead of the first flagged sentence that it helps. None is offered twice. Repairs
   come first, and the rest go by the score of the unlocks and revisits that were found.
+- **Other translations.** Those found for a sentence are just the ones that the sheet's rows, as
+  last corrected, give for exactly its Samoan, apart from its own and any that are set aside. None
+  is found twice, and none makes up a rejected or respectful sentence, or text that was corrected.
+  Their order, and putting them in lessons.txt and on the card, are only tested.
 - **Saving.** A save writes nothing until a check has found decisions.json missing, or holding what
   the program keeps as its own. That it checks the right file, and keeps the right contents, is only
   tested.
@@ -122,8 +146,9 @@ Only tested:
   what you typed, with its spaces tidied.
 - Finding the unlocks and revisits, breaking ties, the words needed, and writing the chosen
   sentences into lessons.txt. Each is compared with a slow, plain model on random courses.
-- A corrected sentence's turn among the rows, the rows to fix, and which sentences are not in the
-  sheet. Each is compared with a slow, plain model, through restarts and changes to the sheet.
+- A corrected sentence's turn among the rows, the rows to fix, which sentences are not in the sheet,
+  and the lessons' Also lines. Each is compared with a slow, plain model, through restarts and
+  changes to the sheet.
 - The screen, the editor and its preview, what each key does, and undo. That includes putting an
   accepted sentence at the place that the queue found for it, from any tab.
 - Marking a decision as unsaved, reading saved decisions back, and saving through kills, power cuts
