@@ -105,54 +105,59 @@ everyone who shares a folder should update.
 
 ## What's proved and what's tested
 Proved:
-- **Marks.** Ordinary text is split into its runs of letters and glottal stops, in lower case, and
-  each word keeps all of its marks. So two words that differ by a mark are never the same word.
-  Ordinary text is ASCII, `ʻ`, and *ā ē ī ō ū* and their capitals as single characters. In ASCII,
-  only an apostrophe or a backtick is a mark, so `tama:` and `tama^` are read as *tama*.
-- **One new word.** No sentence chosen for the lessons has more than one word beyond the starting
-  vocabulary and the earlier sentences, going by the Samoan text that the program holds for each.
-  The chosen sentences are all the unflagged ones, in the accepted order.
+- **Marks.** In ordinary text, two words that differ by a length mark or a glottal stop are never
+  the same word. A word is a run of letters and glottal stops, whatever its capitals. Ordinary text
+  has only ASCII, `ʻ`, and *ā ē ī ō ū* and their capitals as single characters. In ASCII, only an
+  apostrophe or a backtick is a mark, so `tama:` and `tama^` are read as *tama*.
+- **One new word.** The lessons are all the accepted sentences that aren't flagged, in their order.
+  None has more than one word beyond the starting vocabulary and the earlier ones. This rule doesn't
+  cover the unit on respectful speech.
 - **Flags.** An accepted sentence is flagged exactly when it has two or more new words. Removing a
-  sentence flags none ahead of it, and accepting one flags none at all.
+  sentence flags no earlier one, and accepting one flags none at all.
 - **Decisions.** A sentence can be accepted exactly when it has at most one new word, and is neither
-  reserved nor accepted already. Accepting, removing or setting aside one sentence leaves the others
-  in their order and their piles, except that saving it as respectful takes out all those with the
+  reserved nor accepted already. Accepting, removing, rejecting or saving one sentence changes no
+  other's decision or order, except that saving it as respectful takes out accepted ones with the
   same Samoan. A rejected or respectful sentence is never among the accepted ones, and nor is the
   Samoan of a respectful one.
-- **Corrections.** Once text has passed a row's checks, it's refused in just the three cases above,
-  and then the course is unchanged. Otherwise it takes the old text's place in the lessons or its
-  pile. The lessons keep their order, and lose only Samoan that's now respectful. Correcting only a
-  translation changes no flag. Text that's on record as corrected is never a sentence of the course,
-  and no decision takes it off the record but correcting it back. Undo, and keeping that record from
-  one run to the next, are only tested.
+- **Corrections.** A correction that passes a row's checks is refused in just the three cases under
+  "Correcting a sentence", and then changes nothing. Otherwise the sentence keeps its decision. The
+  accepted sentences keep their order, and stay accepted unless their Samoan is now respectful.
+  Correcting the Samoan can flag some, which leaves them out of the lessons. Correcting only a
+  translation changes no flag.
+- **Old text.** No decision brings back a corrected sentence's old text, except correcting it back
+  or undoing. Its text is its Samoan and translation together, so a row with the same misspelling
+  and another translation can still be offered, and needs its own correction.
 - **The queue.** Every offer is a waiting sentence that isn't reserved, with exactly one unfamiliar
   word at the place where it would go. Every such sentence that fits at the end is offered, and so
   is every repair, ahead of the first flagged sentence that it helps. None is offered twice. Repairs
-  come first, and the rest go by the score of the unlocks and revisits that were found.
-- **Other translations.** Those found for a sentence are just the ones that the sheet's rows, as
-  last corrected, give for exactly its Samoan, apart from its own and any that are set aside. None
-  is found twice, and none makes up a rejected or respectful sentence, or text that was corrected.
-  Their order, and putting them in lessons.txt and on the card, are only tested.
-- **Saving.** A save writes nothing until a check has found decisions.json missing, or holding what
-  the program keeps as its own. That it checks the right file, and keeps the right contents, is only
-  tested.
+  come first. The rest go by score: two points for each word unlocked, and one for each revisited.
+- **Other translations.** A sentence's other translations are all those that the sheet's rows, as
+  last corrected, give for exactly its Samoan. A rejected or respectful row gives none, but editing
+  it in the sheet makes it a new row, which does. None is listed twice, or is the sentence's own.
+  Their order is only tested.
+- **Saving.** A save writes nothing until it has checked that a file is missing or unchanged. That
+  the file is decisions.json, and is compared with what this run last read or wrote, is only tested.
 - **Leaving.** If the screen closes with decisions marked as unsaved, even because the terminal
-  failed, the program either saves or prints. What it saves or prints is only tested.
+  failed, the program either saves or prints. What it saves or prints is only tested. This doesn't
+  cover a decisions.json that was deleted or replaced after the last decision was saved.
+
+The proofs are about the course that the program holds. Reading it from your files, showing it on
+the screen and writing it into lessons.txt are only tested.
 
 Only tested:
 - Text with any other character, such as a curly apostrophe or a length mark that's typed after its
   vowel.
 - Reading your two files, refusing damaged marks, and that the Samoan which the program holds is
   what you typed, with its spaces tidied.
-- Finding the unlocks and revisits, breaking ties, the words needed, and writing the chosen
-  sentences into lessons.txt. Each is compared with a slow, plain model on random courses.
+- Finding the words that an offer unlocks and revisits, breaking ties, the words needed, and writing
+  lessons.txt. Each is compared with a slow, plain model on random courses.
 - A corrected sentence's turn among the rows, the rows to fix, which sentences are not in the sheet,
   and the lessons' Also lines. Each is compared with a slow, plain model, through restarts and
   changes to the sheet.
 - The screen, the editor and its preview, what each key does, and undo. That includes putting an
   accepted sentence at the place that the queue found for it, from any tab.
-- Marking a decision as unsaved, reading saved decisions back, and saving through kills, power cuts
-  and a full disk.
+- Marking a decision as unsaved, keeping decisions and corrections from one run to the next, and
+  saving through kills, power cuts and a full disk.
 
 Checked as it runs: that a decision is about one of the course's sentences and a place that exists,
 that undo never accepts a reserved sentence, and that decisions.json lists no sentence twice, and
