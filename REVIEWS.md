@@ -69,3 +69,53 @@ Each of these was seen. They follow the written rules, or fall in a gap that's n
 9. **Should the course's files work as links?** A sentences.csv that links to a file outside the
    folder stops the start, and a decisions.json that's a link can't be saved. Both say only "access
    is denied". A link to the whole folder works.
+
+## 2027-01-08, second review, at 78c606d
+No new bug was found, and the one above is still there. The starting words are "ʻo le" unless an
+example gives others.
+
+### What was tried
+All of it was on the built program, in a terminal, and aimed at what the first review left out.
+- 300 random sessions of decisions, corrections and undoing, with rows mended, deleted and shuffled
+  between them. At each of 12,000 steps, words-needed.txt (apart from its examples), rows-to-fix.txt,
+  the open tab's sentences and the screen's counts matched a model written for this review. So did
+  the editor's refusals and its count of flags.
+- Ctrl-Z and resizing in mid-edit, line breaks in the editor, Alt and control keys, and wide or
+  right-to-left translations. NOT SAVED stayed in view under the help and under a very long
+  sentence, and a retry that succeeded in mid-edit kept the typing.
+- Sheets with repeated headings, short rows, bare carriage returns, cells of several lines, or no
+  rows. A decisions.json with repeated, missing or unknown keys, or with its contents twice.
+- A report that can't be written, odd folder names, and one course inside another.
+- 20,000 starting words, 3,000 corrections, 500 translations of one sentence, and 1,000 acceptances
+  that were then all undone. No key took more than about 0.02 s. A story of 5,000 words in one cell
+  took 1.1 s for each decision, and made words-needed.txt 100 MB, as each word quotes all of it.
+
+### For the owner to decide
+Each of these was seen. They follow the written rules, or come from a faulty file, but could hurt.
+
+1. **Should a correction made by mistake be reversible after quitting?** The sheet has "ʻO le tama."
+   and "ʻO le tamaitiiti.", both as (The child.). Correct the second to the first. They become one,
+   though the screen says only "Corrected". After a restart, correcting it back loses "ʻO le tama."
+   instead, and rows-to-fix.txt says to change that good row. No key brings both back.
+   - Likewise, shorten "ʻO le fale tele." (The big house.) to "ʻO le fale." (The house.) for an early
+     lesson. Even with a row for each in the sheet, the longer one is never offered again.
+   - Correcting a rejected misspelling to the text of a waiting row rejects that row, with no warning.
+2. **Should a control character in the Samoan count as a damaged mark?** Take a Windows-1252 course
+   with "‘O le ava." (The reef passage.) and "‘O le ‘ava." (The kava.), and convert both files to UTF-8
+   as if they were Latin-1. Each `‘` becomes U+0091, which the program drops without a word. The
+   lesson then has "O le ava." (The reef passage.) with "Also: The kava." This goes with question 5
+   above.
+3. **Should starting-words.txt be checked for English?** With the lines `ʻo`, `le = the`, `se = a` and
+   `tama = boy`, the English *a* counts as a known Samoan word. "ʻO le tusi a le tama." is then taught
+   with just "New: tusi". No screen shows which starting words were read.
+4. **Should the words needed prefer an accepted example?** The sheet has "ʻO le tama." as (The boy.)
+   and then, wrongly, as (The father.). Accept the first. words-needed.txt asks volunteers for more of
+   *tama* as in "ʻO le tama. = The father.", and `e` on that tab opens that row too.
+5. **Should Samoan stay reserved when its respectful sentence is rejected?** The sheet has "ʻO le
+   maota." as (The hose.) and (The residence.). Save the first as respectful, and then reject it for
+   its typo. The second is offered for an ordinary lesson, with no hint that it was reserved.
+6. **Should a cell that swallows other rows be reported?** In a sheet typed by hand, with a third
+   column for the contributor, put a ditto mark (`"`) there in two rows running. That's valid CSV,
+   and the second row's sentence is on no tab. A sheet saved by a spreadsheet wouldn't have this.
+7. **Should rows-to-fix.txt give the spreadsheet's row numbers?** After a cell with a line break, even
+   in a spare column, it calls the spreadsheet's row 3 "Line 4".
