@@ -1,11 +1,7 @@
 # Notes
 
 ## Open questions
-- **Should a rejected row's translation be an "Also"?** Taken as no, in the lessons and on the card.
-  The sheet still gives it, but printing it would put a rejected sentence in a lesson, against
-  rule 5. So rejecting a row is how to keep a bad translation from learners.
-- **Should an accepted sentence whose row was deleted be an "Also" of another?** Taken as no, since
-  the sheet no longer gives it. It keeps its own entry, which lists what the sheet does give.
+None.
 
 ## Rules that must always hold
 1. No sentence in the lessons has more than one word that I haven't met in the starting vocabulary
@@ -70,6 +66,8 @@
   refused, with the reason.
 - A rejection covers just that sentence, since its translation may have been the reason.
 - A translation that several rows give is listed among the others at the first of those rows.
+- An accepted sentence whose row was deleted is no Also of another. It keeps its own entry, which
+  lists what the sheet does give.
 - A flagged sentence's card has its other translations. A repair's card has them only in the queue.
 - A decisions.json with an accepted sentence that's reserved opens with that one taken out, and the
   screen says so. That can't be undone, and it's saved with the next decision.
