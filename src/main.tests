@@ -393,6 +393,49 @@ fn sync_decisions(contents: Text?) {
   }
 }
 
+const the_boat = "ʻO le vaʻa.,The boat."
+const residence = "ʻO le maota.,The residence."
+
+fn four_decisions() -> Text { saved_decisions([boy, house], [residence], [the_boat]) }
+
+// Returns what the program printed once it had given the screen back.
+fn printed_by(program: HostProcess) -> Text {
+  output = program.terminal_output()
+  after_screen = output.cut_text("\x1b[?1049l").1 else panic("it still has the screen")
+  after_screen.replace("\r\n", "\n")
+}
+
+test "quitting writes decisions.json again, if this run read or wrote it" with scenarios {
+  with_rows([boy, house, the_boat, residence], () => {
+    quit(open_course())
+    expect read_file("course/decisions.json") is none
+
+    deciding = open_course()
+    press(deciding, "aars", "Saved for respectful speech")
+    remove_file("course/decisions.json")
+    quit(deciding)
+    expect printed_by(deciding) == ""
+    expect read_file("course/decisions.json") == four_decisions()
+
+    looking = open_course()
+    remove_file("course/decisions.json")
+    quit(looking)
+    expect read_file("course/decisions.json") == four_decisions()
+  })
+}
+
+test "decisions are printed if their missing file can't be written again" with scenarios {
+  with_rows([boy, house, the_boat, residence], () => {
+    write_file("course/decisions.json", four_decisions())
+    program = open_course()
+    remove_file("course/decisions.json")
+    set_disk_fault(:full)
+    program.type_text("q")
+    expect program.wait_for_exit(5s) == 1
+    expect printed_by(program).contains(four_decisions())
+  })
+}
+
 // Starts the program, which has to refuse and write nothing, and returns the places that it names.
 fn refused_lines() -> List<Text> {
   outcome = run_command("course")
