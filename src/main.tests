@@ -378,7 +378,8 @@ test "a save replaces just what this run last read or wrote, or a missing file" 
       expect screen_of(program).contains("NOT SAVED") == is_unsaved
     }
 
-    at_the_end = written_files()
+    var at_the_end = written_files()
+    if at_the_end[0] is none { at_the_end[0] = own.last() }
     program.type_text("q")
     expect program.wait_for_exit(5s) == if is_unsaved { 1 } else { 0 }
     expect written_files() == at_the_end
@@ -433,6 +434,36 @@ test "decisions are printed if their missing file can't be written again" with s
     program.type_text("q")
     expect program.wait_for_exit(5s) == 1
     expect printed_by(program).contains(four_decisions())
+  })
+}
+
+type WayOut = quit_key | ctrl_c | terminated | hung_up | input_closed
+
+fn leave(program: HostProcess, way: WayOut) -> Int {
+  match way {
+    :quit_key => program.type_text("q")
+    :ctrl_c => program.type_text("\x03")
+    :terminated => program.signal(:term)
+    :hung_up => program.signal(:hup)
+    :input_closed => program.close_input()
+  }
+
+  program.wait_for_exit(10s) else panic("it didn't end")
+}
+
+test "however the program ends, a missing decisions.json is back as it was" with scenarios {
+  (way, has_decided) = (each(WayOut.all), each(false, true))
+  with_rows([boy, house], () => {
+    // The program wouldn't write this blank line itself.
+    write_file("course/decisions.json", saved_decisions([boy]) + "\n")
+    program = open_course()
+    if has_decided { press(program, "r", "Rejected") }
+    before = written_files()
+    remove_file("course/decisions.json")
+    _ = leave(program, way)
+    expect written_files() == before
+    power_loss()
+    expect read_file("course/decisions.json") == before[0]
   })
 }
 
