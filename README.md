@@ -25,8 +25,11 @@ after each decision, so copy the lessons before you edit them.
 
 If decisions.json is changed while the course is open, as in a synced folder, the program writes
 none of its four files. The screen says NOT SAVED, and quitting prints your decisions. Nothing is
-merged. A file that's merely missing is written again. A change that arrives during a save, or after
-it, can't be noticed in time, so volunteers should take turns.
+merged. A change that arrives during a save, or after it, can't be noticed in time, so volunteers
+should take turns.
+
+A decisions.json that's merely missing is written again at the next decision. Quitting writes it
+too, if this run ever read or wrote it. If that fails, it prints your decisions and exits with 1.
 
 *Tama* and *tamā* are different words, and so are *ava* and *ʻava*. Any kind of apostrophe is read
 as a glottal stop, so put speech in double quotes. Spreadsheets tend to drop a plain `'` from the

@@ -111,6 +111,18 @@ pub fn save(folder: Path, course: Course, sheet: Sheet, edit own: OwnDecisions) 
   write_reports(folder, course, sheet, own)
 }
 
+// A file that was saved can be deleted afterward, so this writes it again if it's missing.
+pub fn keep_decisions(folder: Path, own: OwnDecisions) {
+  claim before io.save(_, _, _) { refuse_other_decisions returned none }
+  claim never uses files except [files.read, io.save]
+
+  contents = own.latest else return
+  found = refuse_other_decisions(folder, own) catch _ { return }
+  if found is none {
+    io.save("{folder}/{decisions_file}", contents) catch e { fail file_failure(e) }
+  }
+}
+
 pub fn write_reports(folder: Path, course: Course, sheet: Sheet, own: OwnDecisions) {
   claim before io.save(_, _, _) { refuse_other_decisions returned _ }
 

@@ -49,6 +49,14 @@ fn autosave(path: Path, edit state: State) {
   }
 }
 
+fn save_on_leaving(path: Path, edit state: State) {
+  if state.saved_revision == state.app.revision {
+    folder.keep_decisions(path, state.own_decisions)
+  } else {
+    save_changes(path, edit state)
+  }
+}
+
 fn save_or_print(path: Path, edit state: State) {
   claim if succeeds {
     old state.saved_revision == state.app.revision or folder.save returned _
@@ -56,7 +64,7 @@ fn save_or_print(path: Path, edit state: State) {
     Console.print called
   }
 
-  save_changes(path, edit state) catch failure {
+  save_on_leaving(path, edit state) catch failure {
     Console.print(decisions.encode(state.app.course))
     fail Failure { message: "can't save, so decisions.json is printed above: {failure.message}" }
   }

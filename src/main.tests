@@ -457,7 +457,7 @@ test "however the program ends, a missing decisions.json is back as it was" with
     // The program wouldn't write this blank line itself.
     write_file("course/decisions.json", saved_decisions([boy]) + "\n")
     program = open_course()
-    if has_decided { press(program, "r", "Rejected") }
+    if has_decided { press(program, "r", "Rejected: ʻO le fale.") }
     before = written_files()
     remove_file("course/decisions.json")
     _ = leave(program, way)
