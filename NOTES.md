@@ -1,7 +1,9 @@
 # Notes
 
 ## Open questions
-None.
+- **Should Ctrl-C always exit with 0?** Taken as yes, so it's just like `q`. It used to exit with
+  130, but the case about a deleted decisions.json asks for 0, and it would be odd for the code to
+  be 0 only when that file was missing.
 
 ## Rules that must always hold
 1. No sentence in the lessons has more than one word that I haven't met in the starting vocabulary

@@ -49,7 +49,7 @@ and `tama^` still read as punctuation, and a mark that's simply missing can't be
 | `e` | edit a sentence's Samoan and translation |
 | `1` to `6` | show the queue, lessons, waiting, respectful or rejected sentences, or words needed |
 | `↑` `↓` `f` | choose a sentence, or go to the next flagged one |
-| `u` `?` `q` | undo, help, quit |
+| `u` `?` `q` | undo, help, quit (as Ctrl-C does) |
 
 Removing a sentence flags each later one that's left with two or more new words. A flagged sentence
 stays out of lessons.txt until it's repaired, and the queue offers any repairs first. A sentence

@@ -119,6 +119,6 @@ fn main() -> u8 {
 
   match ending {
     :quit => 0
-    :interrupted => 130  // as a shell reports Ctrl-C
+    :interrupted => 130  // as a shell reports an interruption
   }
 }

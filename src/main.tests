@@ -57,10 +57,18 @@ test "a course is reviewed from its folder" with scenarios {
   })
 }
 
-test "Ctrl-C isn't a success" with scenarios {
+test "Ctrl-C quits as q does, even from the help or the editor" with scenarios {
   with_course(() => {
     program = open_course()
-    program.type_text("\x03")
+    program.type_text("{each("", "?", "e=")}\x03")
+    expect program.wait_for_exit(5s) == 0 and read_file("course/decisions.json") is none
+  })
+}
+
+test "losing the terminal's input isn't a success" with scenarios {
+  with_course(() => {
+    program = open_course()
+    program.close_input()
     expect program.wait_for_exit(5s) == 130
   })
 }
@@ -414,8 +422,7 @@ test "quitting writes decisions.json again, if this run read or wrote it" with s
     deciding = open_course()
     press(deciding, "aars", "Saved for respectful speech")
     remove_file("course/decisions.json")
-    quit(deciding)
-    expect printed_by(deciding) == ""
+    expect leave(deciding, each(:quit_key, :ctrl_c)) == 0 and printed_by(deciding) == ""
     expect read_file("course/decisions.json") == four_decisions()
 
     looking = open_course()

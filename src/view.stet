@@ -33,6 +33,7 @@ const missing = Style { color: :magenta }
 
 // This runs again after every key, so it changes the state only inside a handler.
 pub fn show(edit app: App) {
+  ui.intercept_keys(event => quit_at_ctrl_c(event))
   show_progress(app.course.order)
   show_tabs(edit app)
   show_rows(edit app)
@@ -46,6 +47,13 @@ pub fn show(edit app: App) {
   handle_keys(edit app)
   if app.draft is not none { editor.show(edit app) }
   if app.is_showing_help { show_help(edit app) }
+}
+
+// Unlike q, this works in a dialog too.
+fn quit_at_ctrl_c(event: tui.Event) -> Bool {
+  if event is not :key(:char('c'), :ctrl) { return false }
+  ui.quit()
+  true
 }
 
 fn show_missing_count(count: Size) {
