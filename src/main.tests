@@ -474,6 +474,34 @@ test "however the program ends, a missing decisions.json is back as it was" with
   })
 }
 
+test "quitting prints the decisions if an older file came after the last of them" with scenarios {
+  with_rows([boy, house, the_boat, residence], () => {
+    program = open_course()
+    press(program, "a", "Accepted: ʻO le tama.")
+    older = file("decisions.json")
+    press(program, "ars", "Saved for respectful speech")
+    write_file("course/decisions.json", older)
+    arrived = written_files()
+    expect leave(program, each(:quit_key, :ctrl_c)) == 1 and written_files() == arrived
+    expect printed_by(program).contains(four_decisions())
+    expect printed_by(program).contains("decisions.json was changed elsewhere")
+  })
+}
+
+test "quitting is quiet after an exact copy arrives, or if nothing was decided" with scenarios {
+  has_decided = each(false, true)
+  with_rows([boy, house, the_boat, residence], () => {
+    write_file("course/decisions.json", saved_decisions([boy]))
+    program = open_course()
+    if has_decided { press(program, "ars", "Saved for respectful speech") }
+    write_file("course/decisions.json", four_decisions())
+    write_file("course/lessons.txt", "their lessons")
+    arrived = written_files()
+    quit(program)
+    expect printed_by(program) == "" and written_files() == arrived
+  })
+}
+
 // Starts the program, which has to refuse and write nothing, and returns the places that it names.
 fn refused_lines() -> List<Text> {
   outcome = run_command("course")
