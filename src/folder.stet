@@ -18,7 +18,7 @@ pub data Failure { message: Text }
 
 // The contents of decisions.json that this run last read or wrote, and so may replace. A write that
 // failed may still have reached the file, so `attempted` has what that one held.
-pub type OwnDecisions { latest: List<u8>? = none, attempted: List<u8>? = none }
+pub type OwnDecisions { pub readonly latest: List<u8>? = none, pub readonly attempted: List<u8>? = none }
 
 fn file_failure(error: io.Error) -> Failure { Failure { message: "{error.unquoted()}" } }
 

@@ -2,6 +2,7 @@
 //
 // Puts the sentences in a course's folder in teaching order, as a fluent speaker reviews them.
 import cli
+import io
 import screen_io { ScreenIo }
 import system
 import terminal
@@ -62,6 +63,13 @@ fn save_or_print(path: Path, edit state: State) {
     old state.saved_revision == state.app.revision or folder.save returned _
   } else {
     Console.print called
+  }
+
+  // Having saved a decision earlier isn't enough. Leaving writes the file, or finds it unchanged.
+  claim if succeeds and state.app.revision > 0 and state.own_decisions.latest is some(latest) {
+    io.save returned _ or any io.read(_, _) returned contents {
+      contents == latest or state.own_decisions.attempted == contents
+    }
   }
 
   save_on_leaving(path, edit state) catch failure {

@@ -388,8 +388,10 @@ test "a save replaces just what this run last read or wrote, or a missing file" 
 
     var at_the_end = written_files()
     if at_the_end[0] is none { at_the_end[0] = own.last() }
-    program.type_text("q")
-    expect program.wait_for_exit(5s) == if is_unsaved { 1 } else { 0 }
+    mine = saved_decisions(if is_boy_accepted { [boy] } else { [] })
+    is_lost = is_unsaved or (events.has(:decide) and at_the_end[0] != mine)
+    expect leave(program, :quit_key) == if is_lost { 1 } else { 0 }
+    expect if is_lost { printed_by(program).contains(mine) } else { printed_by(program) == "" }
     expect written_files() == at_the_end
   })
 }
