@@ -14,7 +14,8 @@
 4. Every sentence that the queue offers me has exactly one unfamiliar word.
 5. A sentence that I rejected, or saved for respectful speech, is never in the ordinary lessons.
    The Samoan of a respectful sentence, as last corrected, is never in one under any translation.
-6. My decisions aren't lost, and if they can't be saved I'm told.
+6. My decisions aren't lost, and if they can't be saved I'm told. When I quit, those that I made in
+   this run are in decisions.json, or they're printed.
 7. Decisions that were in the folder before my save began are never overwritten, unless this run
    read or wrote them.
 8. Text that I corrected never comes back, on any tab or in the lessons, unless I undo that or
@@ -84,4 +85,7 @@
 - A save fails if decisions.json is there and isn't, byte for byte, what this run last read or
   wrote. It's retried like any other, so it goes through if that file is moved away or put back as
   it was.
+- A signal or a failed terminal checks decisions.json as quitting does. A file that can't be read
+  then counts as changed, and a decision that was undone still counts as one made in this run.
+- If nothing is unsaved, quitting puts back a missing decisions.json byte for byte, and no report.
 - Undo goes back as far as the start of this run.

@@ -24,9 +24,10 @@ Your two files are read at each start, so you can keep adding to them. The other
 after each decision, so copy the lessons before you edit them.
 
 If decisions.json is changed while the course is open, as in a synced folder, the program writes
-none of its four files. The screen says NOT SAVED, and quitting prints your decisions. Nothing is
-merged. A change that arrives during a save, or after it, can't be noticed in time, so volunteers
-should take turns.
+none of its four files, and nothing is merged. The screen says NOT SAVED at your next decision. If
+you've made any decision in this run, even before the change, quitting says that the file was
+changed, prints your decisions and exits with 1. If you only looked, it leaves quietly. A change that
+arrives during a save, or after you quit, can't be noticed, so volunteers should take turns.
 
 A decisions.json that's merely missing is written again at the next decision. Quitting writes it
 too, if this run ever read or wrote it. If that fails, it prints your decisions and exits with 1.
@@ -140,9 +141,9 @@ Proved:
   Their order is only tested.
 - **Saving.** A save writes nothing until it has checked that a file is missing or unchanged. That
   the file is decisions.json, and is compared with what this run last read or wrote, is only tested.
-- **Leaving.** If the screen closes with decisions marked as unsaved, even because the terminal
-  failed, the program either saves or prints. What it saves or prints is only tested. This doesn't
-  cover a decisions.json that was deleted or replaced after the last decision was saved.
+- **Leaving.** If the screen closes after any decision, even because the terminal failed, the program
+  then saves a file, or finds one as this run last read or wrote it, or else prints. That the file
+  is decisions.json, and that your decisions are what's in it or what's printed, is only tested.
 
 The proofs are about the course that the program holds. Reading it from your files, showing it on
 the screen and writing it into lessons.txt are only tested.

@@ -18,7 +18,10 @@ pub data Failure { message: Text }
 
 // The contents of decisions.json that this run last read or wrote, and so may replace. A write that
 // failed may still have reached the file, so `attempted` has what that one held.
-pub type OwnDecisions { pub readonly latest: List<u8>? = none, pub readonly attempted: List<u8>? = none }
+pub type OwnDecisions {
+  pub readonly latest: List<u8>? = none,
+  pub readonly attempted: List<u8>? = none,
+}
 
 fn file_failure(error: io.Error) -> Failure { Failure { message: "{error.unquoted()}" } }
 
@@ -102,6 +105,7 @@ fn refuse_other_decisions(folder: Path, own: OwnDecisions) -> List<u8>? {
 pub fn save(folder: Path, course: Course, sheet: Sheet, edit own: OwnDecisions) {
   claim before io.save(_, _, _) { refuse_other_decisions returned _ }
   claim never uses files except [files.read, io.save]
+  claim if succeeds or old own.latest is not none { own.latest is not none }
 
   contents = decisions.encode(course).into_bytes()
   if refuse_other_decisions(folder, own) is some(found) { own.latest = found }
@@ -111,13 +115,18 @@ pub fn save(folder: Path, course: Course, sheet: Sheet, edit own: OwnDecisions) 
   write_reports(folder, course, sheet, own)
 }
 
-// A file that was saved can be deleted afterward, so this writes it again if it's missing.
-pub fn keep_decisions(folder: Path, own: OwnDecisions) {
+// A file that was saved can be deleted or replaced afterward. This writes it again if it's missing.
+// Someone else's file is a failure only if this run has decisions of its own to lose.
+pub fn keep_decisions(folder: Path, own: OwnDecisions, has_decided: Bool) {
   claim before io.save(_, _, _) { refuse_other_decisions returned none }
   claim never uses files except [files.read, io.save]
 
   contents = own.latest else return
-  found = refuse_other_decisions(folder, own) catch _ { return }
+  found = refuse_other_decisions(folder, own) catch failure {
+    if has_decided { fail failure }
+    return
+  }
+
   if found is none {
     io.save("{folder}/{decisions_file}", contents) catch e { fail file_failure(e) }
   }

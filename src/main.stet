@@ -31,6 +31,7 @@ type State {
   saved_revision: Size = 0,
   save_failure: Failure? = none,
 }
+  claim if @saved_revision > 0 { @own_decisions.latest is not none }
 
 fn save_changes(path: Path, edit state: State) {
   if state.saved_revision == state.app.revision { return }
@@ -52,7 +53,7 @@ fn autosave(path: Path, edit state: State) {
 
 fn save_on_leaving(path: Path, edit state: State) {
   if state.saved_revision == state.app.revision {
-    folder.keep_decisions(path, state.own_decisions)
+    folder.keep_decisions(path, state.own_decisions, has_decided: state.app.revision > 0)
   } else {
     save_changes(path, edit state)
   }
@@ -66,10 +67,10 @@ fn save_or_print(path: Path, edit state: State) {
   }
 
   // Having saved a decision earlier isn't enough. Leaving writes the file, or finds it unchanged.
-  claim if succeeds and state.app.revision > 0 and state.own_decisions.latest is some(latest) {
-    io.save returned _ or any io.read(_, _) returned contents {
-      contents == latest or state.own_decisions.attempted == contents
-    }
+  spec own = old state.own_decisions
+  claim if succeeds and state.app.revision > 0 {
+    io.save returned _
+      or any io.read(_, _) returned contents { own.latest == contents or own.attempted == contents }
   }
 
   save_on_leaving(path, edit state) catch failure {
