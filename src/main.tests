@@ -561,6 +561,46 @@ fn lines_to_fix() -> List<Int> {
   lines
 }
 
+test "text that was read as Windows-1252 is refused, in the sheet and the editor" with scenarios {
+  samoan = [
+    "ʻO le lā.", "'O le lÄ“.", "Ê»O le fale.", "â€˜O le fale.", "ʻO le tÅ«.", "ʻO le tamaÌ„.",
+  ]
+  with_rows([samoan.map(one => "{one},The sun.").join("\n")], () => {
+    expect refused_lines() == [3, 4, 5, 6, 7].map(line => "sentences.csv: line {line}")
+    expect run_command("course").stderr.count("seems to have been read in the wrong encoding") == 5
+
+    write_sheet(["ʻO le lā.,The sun."])
+    program = open_course()
+    press(program, "e{erase}ʻO le lÄ“.\r", "Not corrected: ")
+    expect screen_of(program).contains("wrong encoding")
+    cancel(program)
+    quit(program)
+    expect read_file("course/decisions.json") is none
+  })
+}
+
+test "a control character from Latin-1 is refused, and named by its code" with scenarios {
+  with_rows(["\u{91}O le ava.,The reef passage.", "\u{91}O le \u{91}ava.,The kava."], () => {
+    write_file("course/starting-words.txt", "\u{91}o le")
+    expect refused_lines()
+      == ["sentences.csv: line 2", "sentences.csv: line 3", "starting-words.txt: line 1"]
+    message = run_command("course").stderr
+    expect message.lines().all(line => line.contains("U+0091") and not line.contains("\u{91}"))
+  })
+}
+
+test "a small ä, a translation and a saved decision aren't refused as garbled" with scenarios {
+  with_rows(["ʻO le tamä.,The fatherâ€™s Ä."], () => {
+    if each(false, true) {
+      write_file("course/decisions.json", saved_decisions(["ʻO le lÄ“.,The sun."]))
+    }
+
+    program = open_course()
+    expect shows(program, "New word    tamä")
+    quit(program)
+  })
+}
+
 const hose = "ʻO le fale.,The hose."
 const this_house = "ʻO le fale lenei.,This is the house."
 
