@@ -97,3 +97,40 @@ test "Samoan is read as it was meant, or else it was damaged and is refused" (
 
   expect parsed.sentences().map(one => one.wording) == [syllables.map(one => one.meant).join("")]
 }
+
+// What Windows-1252 has for the bytes from 0x80 to 0x9f. Otherwise it's the same as Latin-1.
+const windows_chars = "€\u{81}‚ƒ„…†‡ˆ‰Š‹Œ\u{8d}Ž\u{8f}\u{90}‘’“”•–—˜™š›œ\u{9d}žŸ".char_list()
+
+type Misreading = utf8_as_windows | utf8_as_latin1 | windows_as_latin1
+
+fn misread(typed: Str, misreading: Misreading) -> Text {
+  Text.from_chars(match misreading {
+    :utf8_as_windows => typed.bytes.map(byte => windows_chars.get(Int(byte) - 0x80) else Char(byte))
+    :utf8_as_latin1 => typed.bytes.map(byte => Char(byte))
+    :windows_as_latin1 => typed.char_list().map(char => {
+      if windows_chars.find(char) is some(at) { Char(u8(0x80 + at)) } else { char }
+    })
+  })
+}
+
+test "words are read as they were meant, or else their encoding was wrong and they're refused" (
+  drawn: List<Syllable>,
+  misreading: Misreading,
+) {
+  // A ¯ on its own is garbled to Â¯, which is beyond the limit that README.md gives.
+  syllables = drawn.filter(one => not one.keys.contains("¯")) + [Syllable.plain]
+  typed = syllables.map(one => one.keys).join("")
+  text = misread(typed, misreading)
+  is_in_sheet = each(false, true)
+  found = (if is_in_sheet {
+    parse("samoan,translation\n{text},Yes.\n").sentences()[0].words
+  } else {
+    starting_words(text).keys()
+  }) catch bad {
+    expect text != typed and bad.messages[0].contains("wrong encoding")
+    return
+  }
+
+  meant = syllables.map(one => one.meant).join("")
+  expect found == Set.of(meant.words().map(word => Text(word))).keys()
+}
