@@ -8,7 +8,8 @@
 ## Rules that must always hold
 1. No sentence in the lessons has more than one word that I haven't met in the starting vocabulary
    or in an earlier sentence of the lessons.
-2. Words that differ by a length mark or a glottal stop are never taken for the same word.
+2. Words that differ by a length mark or a glottal stop are never taken for the same word, within
+   the limits that README.md gives.
 3. When I remove a sentence, every later one that now has two or more new words is flagged, and no
    other is.
 4. Every sentence that the queue offers me has exactly one unfamiliar word.

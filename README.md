@@ -42,6 +42,10 @@ glottal stop that isn't directly before a vowel, as in `ʻ ava`, or a `�` anyw
 sentences that are already in decisions.json aren't checked. `tam?` at the end of a word, `tama:`
 and `tama^` still read as punctuation, and a mark that's simply missing can't be noticed.
 
+Marks are damaged too if the text seems to have been read in the wrong encoding, as when *lē* has
+become `lÄ“`. The signs are a capital `Ä`, `Å`, `Ê` or `Ì`, the pair `â€`, or a control character
+from U+0080 to U+009F, which the message shows by its code. Other garbling isn't noticed.
+
 ## Keys
 | Key | Does |
 |-|-|

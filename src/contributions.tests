@@ -134,3 +134,12 @@ test "words are read as they were meant, or else their encoding was wrong and th
   meant = syllables.map(one => one.meant).join("")
   expect found == Set.of(meant.words().map(word => Text(word))).keys()
 }
+
+test "each control character from U+0080 to U+009F is refused, even on its own" {
+  for code in 0x80..=0x9f {
+    for text in ["{Char(u8(code))}", "le tama{Char(u8(code))}"] {
+      expect complaint("samoan,translation\n{text},\n").contains("wrong encoding")
+      expect starting_words(text) fails BadLines { .. }
+    }
+  }
+}

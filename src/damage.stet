@@ -6,6 +6,7 @@ table Damage         | remedy: Str {
   lost_mark          | "type the letter or mark that the ? replaced, or put a space after the ?"
   unreadable_mark    | "type the letter or mark that the \u{fffd} replaced"
   stray_glottal_stop | "put each glottal stop directly before a vowel, and speech in double quotes"
+  wrong_encoding     | "the text seems to have been read in the wrong encoding, so type it again"
 }
 
 // Says what to fix in the text, or returns none if its marks look sound.
@@ -15,21 +16,41 @@ pub fn what_to_fix(samoan: Str) -> Text? {
     if parts.is_empty() {
       none
     } else {
-      "in {parts.map(part => "“{part}”").join(" and ")}, {damage.remedy}"
+      "in {parts.map(part => quoted(part)).join(" and ")}, {damage.remedy}"
     }
   })
 
   if fixes.is_empty() { none } else { fixes.join("; ") }
 }
 
+fn quoted(text: Str) -> Text {
+  shown = text.char_list().map(char => {
+    if is_c1_control(char) { "<U+{Int(char).hex(4).upper_ascii()}>" } else { "{char}" }
+  })
+
+  "“{shown.join("")}”"
+}
+
 fn has_damage(text: Str, damage: Damage) -> Bool {
-  chars = spelling.standardize(text).char_list()
+  standard = spelling.standardize(text)
+
+  // Joining a letter to its accents can hide one of these signs, or make one.
+  if damage is :wrong_encoding { return is_misread(text) or is_misread(standard) }
+  chars = standard.char_list()
   for at, char in chars {
     if damage_at(char, chars.get(at + 1) else ' ') == damage { return true }
   }
 
   false
 }
+
+// These are what length marks and glottal stops turn into as Windows-1252 or Latin-1.
+fn is_misread(text: Str) -> Bool {
+  text.contains("â€")
+    or text.chars.any(char => char is 'Ä' | 'Å' | 'Ê' | 'Ì' or is_c1_control(char))
+}
+
+fn is_c1_control(char: Char) -> Bool { char is '\u{80}'..='\u{9f}' }
 
 // Unicode classes the glottal stop as a letter.
 fn damage_at(char: Char, next: Char) -> Damage? {

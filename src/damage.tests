@@ -27,3 +27,17 @@ test "a glottal stop, however it's typed, has to be directly before a vowel" {
 test "a mark that's lost from the end of a word can't be noticed" {
   expect what_to_fix("tam? tama: tama^") is none
 }
+
+test "just the signs of a wrong encoding are refused, even if an accent joins them" {
+  for sign in ["Ä", "Å", "Ê", "Ì", "â€", "A\u{308}", "Ä¯", "Ê\u{301}"] {
+    expect what_to_fix("le ta{sign}ma")
+      == "in “ta{sign}ma”, the text seems to have been read in the wrong encoding, so type it again"
+  }
+
+  expect what_to_fix("ä å ê ì â € Â€ Ã Â¯ \u{7f} \u{a0}") is none
+}
+
+test "a control character is named by its code, whatever else is wrong with its word" {
+  fix = what_to_fix("\u{9b}va?a") else ""
+  expect fix.count("“<U+009B>va?a”") == 2 and not fix.has_controls()
+}
