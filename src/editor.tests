@@ -163,3 +163,34 @@ test "the editor can be used on a tiny terminal" {
   _ = speaker.press("e=\r")
   expect speaker.new_words() == ["tamā"]
 }
+
+test "the editor says that two sentences will become one, and the screen that they did" {
+  a = Sentence.new("ʻO le tama.", "The child.")
+  b = Sentence.new("ʻO le tamaitiiti.", "The child.")
+  var speaker = speaker_of([a], [b])
+  warned = speaker.press("1e{erase}ʻO le tama.")
+  expect warned.contains("It will become one with a sentence on the Lessons tab,")
+  expect warned.contains("and will be on the Lessons tab.")
+  expect not speaker.press("a").contains("become one")
+  expect speaker.press("\x7f") == warned
+
+  merged = speaker.press("\r")
+  expect merged.contains("Two sentences became one, and u separates them.")
+  expect not speaker.press("u").contains("became one")
+  expect speaker.app.course.waiting() == [b]
+}
+
+test "the editor says that a waiting sentence will be rejected, unless Enter would be refused" {
+  a = Sentence.new("ʻO le vaa.", "The boat.")
+  b = Sentence.new("ʻO le vaʻa.", "The boat.")
+  keys = "1r5e{erase}ʻO le vaʻa."
+  var speaker = speaker_of([], [a, b])
+  warned = speaker.press(keys)
+  expect warned.contains("It will become one with a sentence on the Waiting tab,")
+  expect warned.contains("and will be on the Rejected tab.")
+
+  speaker = speaker_of([b], [a])
+  expect not speaker.press(keys).contains("become one")
+  refused = speaker.press("\r")
+  expect refused.contains("already on the Lessons tab") and not refused.contains("became one")
+}
