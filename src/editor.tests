@@ -1,5 +1,7 @@
 // These type into the whole view, since its keys mustn't act while the editor is open.
-import ./samples { app_of, course_of, said, vocabulary }
+import random
+import ./listing { Tab }
+import ./samples { app_of, course_of, random_course, said, vocabulary }
 import ./sentence { Sentence }
 import ./view
 
@@ -193,4 +195,44 @@ test "the editor says that a waiting sentence will be rejected, unless Enter wou
   expect not speaker.press(keys).contains("become one")
   refused = speaker.press("\r")
   expect refused.contains("already on the Lessons tab") and not refused.contains("became one")
+}
+
+// The title of the tab that lists the sentence, apart from the queue.
+fn tab_with(course: Course, sentence: Sentence) -> Text {
+  tab = Tab.all.first_where(one => {
+    one is not :queue and listing.rows(course, one).any(row => row.sentence() == sentence)
+  }) else panic("it's on no tab")
+
+  tab.title
+}
+
+test "the speaker is told, before and after, exactly when Enter leaves a sentence fewer" (
+  seed: u64,
+) {
+  start = random_course(seed)
+  sentences = start.sentences.keys()
+  var rng = random.new(seed)
+  for tab in Tab.all {
+    var speaker = Speaker { app: app_of(start) }
+    _ = speaker.press("{tab.key}{down.repeat(rng.below(3))}e")
+    edit draft = speaker.app.draft else continue
+    other = sentences[rng.below(sentences.size)]
+    typings = [
+      other.samoan,
+      " {other.samoan.replace("ʻ", "'")} ",
+      "{other.samoan}.",
+      draft.samoan.text(),
+    ]
+    draft.samoan.set_text(typings[rng.below(4)], "")
+    if rng.below(4) > 0 { draft.translation.set_text(other.translation, "") }
+
+    (before, after) = (speaker.press(""), speaker.press("\r"))
+    is_one_fewer = speaker.app.course.sentences.size < sentences.size
+    expect before.contains("will become one") == is_one_fewer
+    expect after.contains("became one, and u separates them") == is_one_fewer
+    if not is_one_fewer { continue }
+    expect before.contains("a sentence on the {tab_with(start, other)} tab")
+    expect before.contains("will be on the {tab_with(speaker.app.course, other)} tab")
+    expect not speaker.press("u").contains("became one") and speaker.app.course == start
+  }
 }
