@@ -24,6 +24,7 @@
 9. A correction never reorders the lessons, and correcting only a translation changes no flag.
 10. A sentence never shows the same translation twice, counting its own.
 11. Other translations take no place in a lesson, and change no flag, new word or offer.
+12. Two sentences never become one by a correction without my being told.
 
 ## Other rules
 - The one-word rule doesn't cover the unit on respectful speech. That unit follows the lessons, and

@@ -100,6 +100,18 @@ sentence keeps its place in the lessons, its pile, or its row's turn, and may it
   is, or else the earlier row. If both are decided, it's refused.
 - Text that another sentence was corrected from is refused. A sentence can go back to its own.
 
+Whenever Enter would make two sentences one, the editor says so, with the other sentence's tab and
+the tab where the one will be. Afterwards the screen says that they became one, and `u` separates
+them. To get both back after you've quit, with the course closed:
+1. Keep a copy of decisions.json, and open it in a text editor.
+2. Under `"corrections"`, delete the entry whose `"earlier"` is the sentence that you lost, from the
+   `{` before `"earlier"` to its matching `}`. If you had corrected that sentence before, do the same
+   for its earlier texts. Leave a comma between the entries that remain, and none after the last.
+3. See that the sheet has a row for each of the two, with the text that you want, and open the course.
+
+The sentence that you lost is waiting again, and the other has whichever decision the one had. If
+that was meant for the lost one, remove it with `x`, and decide again.
+
 The program never writes the sheet. A row with any earlier text of a corrected sentence is read as
 the latest, and rows-to-fix.txt gives its line and what it should say. A corrected sentence that's
 only waiting still goes when its rows do.
@@ -132,6 +144,9 @@ Proved:
   accepted sentences keep their order, and stay accepted unless their Samoan is now respectful.
   Correcting the Samoan can flag some, which leaves them out of the lessons. Correcting only a
   translation changes no flag.
+- **Becoming one.** The program foresees that two sentences will become one exactly when the
+  correction goes through and another sentence has its text. Telling you, and naming the right tabs,
+  is only tested.
 - **Old text.** No decision brings back a corrected sentence's old text, except correcting it back
   or undoing. Its text is its Samoan and translation together, so a row with the same misspelling
   and another translation can still be offered, and needs its own correction.

@@ -2,7 +2,7 @@
 import ./contributions
 import ./course { Course, Objection, Overwritten, Status, is_displaced }
 import ./draft { Draft }
-import ./listing { Row, Tab }
+import ./listing { Row, Tab, tab_of }
 import ./sentence { Sentence }
 import ./sheet { Sheet }
 
@@ -30,6 +30,8 @@ pub type App {
   pub readonly notice: Text = "",
   // The sentences that just left the lessons because their Samoan is saved as respectful.
   pub readonly taken_out: List<Sentence> = [],
+  // Whether the notice is of a correction that made two sentences one.
+  pub readonly has_merged: Bool = false,
   // Counts the changes to the course, so that main knows when to save.
   pub readonly revision: Size = 0,
   history: List<Move> = [],
@@ -76,6 +78,7 @@ pub fn App.accept(edit self) {
   move = Move { sentence, status_before: @course.status(sentence) }
   @course.accept(sentence, place) catch refusal {
     @taken_out = []
+    @has_merged = false
     @notice = match refusal {
       :already_accepted => "That sentence is already accepted."
       :reserved => "Not accepted. The same Samoan is saved for respectful speech."
@@ -145,11 +148,13 @@ fn App.correct(edit self, sentence: Sentence, samoan: Str, translation: Str) {
     correction: @course.overwritten_by(sentence, text),
   }
 
+  is_merge = @course.merge_if_corrected(sentence, text) is not none
   @course.correct(sentence, text) catch objection {
     fail NotCorrected { reason: explain(objection) }
   }
 
   @note_change("Corrected: {text.samoan}", move.taken_out.map(((other, _)) => other))
+  @has_merged = is_merge
   @history.push(move)
   if @rows.find_where(row => row.sentence() == text) is some(at) { @selected = at }
 }
@@ -161,13 +166,6 @@ fn explain(objection: Objection) -> Text {
     :both_decided(other) => "that sentence is already on the {tab_of(other).title} tab"
     :respectful => "the same Samoan is saved for respectful speech"
   }
-}
-
-table tab_of(status: Status) -> Tab {
-  :waiting                => :waiting
-  :accepted(_)            => :lessons
-  :set_aside(:rejected)   => :rejected
-  :set_aside(:respectful) => :respectful
 }
 
 pub fn App.can_undo(self) -> Bool { not @history.is_empty() }
@@ -187,6 +185,7 @@ pub fn App.undo(edit self) {
 fn App.note_change(edit self, notice: Str, take taken_out: List<Sentence> = []) {
   @notice = notice
   @taken_out = taken_out
+  @has_merged = false
   @revision += 1
   @not_in_sheet = @sheet.missing(@course)
   @rows = listing.rows(@course, @tab)

@@ -87,6 +87,32 @@ fn Course.objection(self, sentence: Sentence, text: Sentence) -> Objection? {
   if own is :accepted(_) and reserved_among(@piles, [text]).has(text) { :respectful } else { none }
 }
 
+// Two sentences becoming one: where the other stands, and where the one will.
+pub data Merge { other: Status, joined: Status }
+
+// This is none if the correction would be refused, or if no other sentence has the text.
+pub fn Course.merge_if_corrected(self, sentence: Sentence, text: Sentence) -> Merge? {
+  if text == sentence or not @sentences.has(text) { return none }
+  if @objection(sentence, text) is not none { return none }
+  (own, other) = (@status(sentence), @status(text))
+  Merge { other, joined: if own is :waiting { other } else { own } }
+}
+
+// No correction swallows a sentence unless that was foreseen, and no merge is foreseen in vain.
+pub proof fn merges_are_foreseen(course: Course, sentence: Sentence, text: Sentence) {
+  require course.sentences.has(sentence), text != sentence
+  claim if course.merge_if_corrected(sentence, text) returns merge {
+    if is_correctable(course, sentence, text) returns is_made {
+      (merge is not none) == (is_made and course.sentences.has(text))
+    }
+  }
+}
+
+fn is_correctable(take course: Course, sentence: Sentence, text: Sentence) -> Bool {
+  course.correct(sentence, text) catch _ { return false }
+  true
+}
+
 pub fn Course.order_if_corrected(self, sentence: Sentence, text: Sentence) -> Order {
   claim result.starting == @order.starting
   claim result.sentences()

@@ -1,6 +1,7 @@
 // A correction that's being typed, and what it would do to the course.
 import extra/tui
-import ./course { Course, reserved_among }
+import ./contributions
+import ./course { Course, Merge, reserved_among }
 import ./order { Order }
 import ./queue
 import ./sentence { Sentence }
@@ -28,6 +29,12 @@ pub fn Draft.lengthen_vowel(edit self) -> Bool {
   at = "aeiouAEIOU".bytes.find(before.bytes.last() else return false) else return false
   _ = @samoan.replace(before.size - 1, before.size, "{"āēīōūĀĒĪŌŪ".char_list()[at]}")
   true
+}
+
+// Unlike the preview, this is none for any text that Enter would refuse.
+pub fn Draft.merge(self, course: Course) -> Merge? {
+  text = contributions.read_row(@samoan.text(), @translation.text()) catch _ { return none }
+  course.merge_if_corrected(@sentence, text)
 }
 
 pub data Preview { new_words: List<Word>, flagged_count: Size }

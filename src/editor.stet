@@ -3,8 +3,9 @@ import extra/term_ui as ui
 import extra/tui
 import ./app { App }
 import ./card { flag, muted }
-import ./course { Course }
+import ./course { Course, Merge }
 import ./draft { Draft }
+import ./listing { tab_of }
 
 const key_help = "Tab other field   Enter confirm   Esc cancel   a= types ā"
 
@@ -16,6 +17,7 @@ pub fn show(edit app: App) {
     is_translation_entered = show_field("Translation", edit draft.translation)
     ui.label("")
     show_preview(draft, app.course)
+    if draft.merge(app.course) is some(merge) { show_merge(merge) }
     if draft.refusal is some(reason) { ui.text("Not corrected: {reason}", style: flag) }
     ui.label("")
     ui.text(key_help, style: muted)
@@ -53,4 +55,9 @@ fn show_preview(draft: Draft, course: Course) {
     "{count} would be flagged in all.",
     style: if preview.flagged_count > 0 { flag } else { tui.Style {} },
   )
+}
+
+fn show_merge(merge: Merge) {
+  ui.text("It will become one with a sentence on the {tab_of(merge.other).title} tab,", style: flag)
+  ui.text("and will be on the {tab_of(merge.joined).title} tab.", style: flag)
 }

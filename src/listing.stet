@@ -1,5 +1,5 @@
 // The tabs, and the rows that each one lists.
-import ./course { Course, reserved_among }
+import ./course { Course, Status, reserved_among }
 import ./order { Order, Step }
 import ./queue { Offer }
 import ./report { sentences_per_lesson }
@@ -18,6 +18,13 @@ pub table Tab | key: Char | title: Str     | if_empty: Str {
   respectful  | '4'       | "Respectful"   | "Nothing has been saved for respectful speech."
   rejected    | '5'       | "Rejected"     | "Nothing has been rejected."
   words       | '6'       | "Words needed" | "Every word has enough example sentences."
+}
+
+pub table tab_of(status: Status) -> Tab {
+  :waiting                => :waiting
+  :accepted(_)            => :lessons
+  :set_aside(:rejected)   => :rejected
+  :set_aside(:respectful) => :respectful
 }
 
 pub type Row =

@@ -681,6 +681,23 @@ test "a waiting sentence can join a rejected one, but an accepted one can't" wit
   })
 }
 
+test "deleting a correction from decisions.json separates the two sentences, as README.md says"
+    with scenarios {
+  with_rows([child, "ʻO le tamaitiiti.,The child."], () => {
+    first = open_course()
+    press(first, "ae{erase}ʻO le tama.\r", "Two sentences became one")
+    quit(first)
+
+    saved = file("decisions.json")
+    write_file("course/decisions.json", saved.cut_text(`"corrections"`).0 + `"corrections": []}`)
+    second = open_course()
+    press(second, "3", "1 new         ʻO le tamaitiiti.")
+    press(second, "2", "Lesson 1      ʻO le tama.")
+    expect lines_to_fix().is_empty()
+    quit(second)
+  })
+}
+
 test "a row with any earlier text is read as the latest" with scenarios {
   with_rows(["ʻO le fale.,one", boy], () => {
     first = open_course()

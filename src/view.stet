@@ -40,6 +40,10 @@ pub fn show(edit app: App) {
   ui.column(padding: (1, 0), () => {
     if not app.not_in_sheet.is_empty() { show_missing_count(app.not_in_sheet.size) }
     ui.label(app.notice)
+    if app.has_merged {
+      ui.text("Two sentences became one, and u separates them.", style: flag)
+    }
+
     if not app.taken_out.is_empty() { show_taken_out(app.taken_out) }
     ui.key_help()
   })
