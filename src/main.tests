@@ -898,3 +898,66 @@ test "a translation that's rejected or corrected leaves the lesson, until that's
     quit(program)
   })
 }
+
+const father = "ʻO le tama.,The father."
+
+// Returns each row on the screen that's marked as a new Also, with its spaces tidied.
+fn marked_rows(program: HostProcess) -> List<Text> {
+  screen = screen_of(program)
+  screen.lines()
+    .filter_map(line => (try line.trim().strip_suffix("new Also")).words().list().join(" "))
+}
+
+test "a translation that a start adds to the lessons is counted and marked, in that run"
+    with scenarios {
+  with_rows([boy, child, house], () => {
+    first = open_course()
+    press(first, "a", "Accepted: ʻO le tama.")
+    expect not screen_of(first).contains("new Also")
+    quit(first)
+    saved = file("decisions.json")
+
+    write_sheet([boy, child, house, father, "ʻO le fale.,The building."])
+    second = open_course()
+    expect shows(second, "1 new Also went into the lessons. Press 3 to check the Waiting tab.")
+    press(second, "3{down}", "│ The father.")
+    expect marked_rows(second) == ["practice ʻO le tama. The father."]
+    expect file("decisions.json") == saved and file("lessons.txt").contains("Also: The father.")
+
+    press(second, "r", "Rejected: ʻO le tama.")
+    expect not screen_of(second).contains("new Also") and not file("lessons.txt").contains("father")
+    press(second, "u", "1 new Also went")
+    expect marked_rows(second) == ["practice ʻO le tama. The father."]
+    expect file("lessons.txt").contains("Also: The father.")
+    quit(second)
+
+    third = open_course()
+    press(third, "3", "Waiting: 1 of 4")
+    expect not screen_of(third).contains("new Also")
+    quit(third)
+
+    remove_file("course/lessons.txt")
+    fourth = open_course()
+    press(fourth, "3", "Waiting: 1 of 4")
+    expect screen_of(fourth).contains("2 new Alsos went")
+    expect marked_rows(fourth)
+      == ["practice ʻO le tama. The child.", "practice ʻO le tama. The father."]
+    quit(fourth)
+  })
+}
+
+test "a rejected translation whose Samoan was mended in the sheet is a new Also" with scenarios {
+  with_rows([father, "ʻO le tama.,The mother."], () => {
+    first = open_course()
+    press(first, "a3r2e\x1b[D=\r", "Corrected: ʻO le tamā.")
+    quit(first)
+
+    write_sheet(["ʻO le tamā.,The father.", "ʻO le tamā.,The mother."])
+    second = open_course()
+    press(second, "3", "Waiting: 1 of 1")
+    expect screen_of(second).contains("1 new Also went")
+    expect screen_of(second).contains("1 sentence is not in the sheet.")
+    expect marked_rows(second) == ["practice ʻO le tamā. The mother."]
+    quit(second)
+  })
+}
