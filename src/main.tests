@@ -1,5 +1,6 @@
 // These tests run the real main on a simulated machine.
 import json
+import random
 import unix
 import extra/tui
 import server/scenarios {
@@ -959,5 +960,60 @@ test "a rejected translation whose Samoan was mended in the sheet is a new Also"
     expect screen_of(second).contains("1 sentence is not in the sheet.")
     expect marked_rows(second) == ["practice ʻO le tamā. The mother."]
     quit(second)
+  })
+}
+
+// The translations look like each other, and like the other lines of an entry.
+fn random_rows(edit rng: random.Rng, count: Size) -> List<Text> {
+  samoan = ["ʻO le tama.", "ʻO le tamā.", "ʻO le tama lenei."]
+  translations = ["A boy", "A boy.", "Also: A boy", "New: tama", "Practice"]
+  Set.of(List.filled_by(count, _ => "{samoan[rng.below(3)]},{translations[rng.below(5)]}")).keys()
+}
+
+// Whether an entry of the lessons gives the row's translation, as its own or as an Also.
+fn is_printed(row: Str, lessons: Str) -> Bool {
+  (samoan, some(translation)) = row.cut(',') else panic("it's no row")
+  lessons.split_text("\n\n").any(entry => {
+    lines = entry.lines()
+    lines.first() == samoan
+      and (lines[1] == "    {translation}" or lines[2..].has("    Also: {translation}"))
+  })
+}
+
+test "each start tells of exactly the waiting translations that it adds to the lessons" (seed: u64)
+    with scenarios {
+  var rng = random.new(seed)
+  with_rows([], () => {
+    for _ in 0..3 {
+      (rows, decided) = (random_rows(edit rng, 9), random_rows(edit rng, 4))
+      write_sheet([rows.join("\n")])
+      listed = decided.map(row => row[..])
+      write_file("course/decisions.json", saved_decisions(listed[1..], rejected: listed[..1]))
+      before = read_file("course/lessons.txt") else ""
+
+      program = open_course()
+      press(program, "3", "╭ Waiting")
+      after = file("lessons.txt")
+      added = rows.filter(row => {
+        not decided.has(row) and is_printed(row, after) and not is_printed(row, before)
+      })
+
+      expect marked_rows(program) == added.map(row => "practice {row.replace(",", " ")}")
+      expect screen_of(program).contains("\n {added.size} new Also") == (added.size > 0)
+      quit(program)
+    }
+  })
+}
+
+test "a start that ends without a screen still tells of a translation that it added"
+    with scenarios {
+  with_rows([boy, father], () => {
+    write_file("course/decisions.json", saved_decisions([boy]))
+    is_report_blocked = each(false, true)
+    if is_report_blocked { write_file("course/rows-to-fix.txt/in the way", "") }
+    outcome = run_command("course")
+    expect outcome.exit_code == 1 and file("lessons.txt").contains("Also: The father.")
+    expect outcome.stderr.contains("can't use the terminal") != is_report_blocked
+    expect outcome.stderr.contains("check this new Also: “ʻO le tama.” (The father.)")
   })
 }
