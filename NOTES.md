@@ -25,6 +25,7 @@
 10. A sentence never shows the same translation twice, counting its own.
 11. Other translations take no place in a lesson, and change no flag, new word or offer.
 12. Two sentences never become one by a correction without my being told.
+13. A start never adds a waiting sentence's translation to the lessons without my being told.
 
 ## Other rules
 - The one-word rule doesn't cover the unit on respectful speech. That unit follows the lessons, and
@@ -73,6 +74,8 @@
 - A translation that several rows give is listed among the others at the first of those rows.
 - An accepted sentence whose row was deleted is no Also of another. It keeps its own entry, which
   lists what the sheet does give.
+- A new Also is counted and marked whenever it waits with the same text in that run, even if it was
+  decided in between, or its line has since left the lessons. It keeps its turn on the Waiting tab.
 - A flagged sentence's card has its other translations. A repair's card has them only in the queue.
 - A decisions.json with an accepted sentence that's reserved opens with that one taken out, and the
   screen says so. That can't be undone, and it's saved with the next decision.

@@ -85,6 +85,12 @@ capitals or punctuation don't match. Translations are compared exactly too. A co
 its latest text, and a rejected row gives nothing, so reject a translation to keep it from learners.
 Rows that you add or delete show at the next start.
 
+A waiting sentence is a *new Also* if starting writes its translation into lessons.txt, and the
+lessons.txt that was there didn't show that translation under that Samoan. A missing or unreadable
+file shows none. The screen counts them, and the Waiting tab marks each one "new Also" while it waits
+unchanged. If the start fails before it can show them, it lists them with its error. You're told
+only in that run: by the next start the line is in lessons.txt already, whether or not you checked it.
+
 ## Correcting a sentence
 `e` opens the selected sentence in an editor. Arrows, Backspace and pasting work, and letters are
 never commands. Tab changes field, Enter confirms and Esc cancels. In the Samoan, `=` typed straight
@@ -177,6 +183,8 @@ Only tested:
 - A corrected sentence's turn among the rows, the rows to fix, which sentences are not in the sheet,
   and the lessons' Also lines. Each is compared with a slow, plain model, through restarts and
   changes to the sheet.
+- Finding, counting and marking the new Alsos. They're compared with lessons.txt as it was before
+  and after each start, on random courses.
 - The screen, the editor and its preview, what each key does, and undo. That includes putting an
   accepted sentence at the place that the queue found for it, from any tab.
 - Marking a decision as unsaved, keeping decisions and corrections from one run to the next, and

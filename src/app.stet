@@ -21,6 +21,10 @@ pub type App {
   pub readonly course: Course,
   pub readonly sheet: Sheet,
   pub readonly not_in_sheet: Set<Sentence>,
+  // The waiting sentences whose translations this start added to the lessons, and those of them
+  // that still wait unchanged.
+  added_at_start: Frozen<Set<Sentence>>,
+  pub readonly new_alsos: Frozen<Set<Sentence>>,
   pub readonly tab: Tab = :queue,
   pub readonly rows: List<Row> = [],
   pub selected: Size = 0,
@@ -37,9 +41,15 @@ pub type App {
   history: List<Move> = [],
 }
 
-pub fn App.new(take course: Course, take sheet: Sheet, take taken_out: List<Sentence> = []) -> App {
+pub fn App.new(
+  take course: Course,
+  take sheet: Sheet,
+  take taken_out: List<Sentence> = [],
+  take new_alsos: Set<Sentence> = Set(),
+) -> App {
   not_in_sheet = sheet.missing(course)
-  var app = App { course, sheet, not_in_sheet, taken_out }
+  added = Frozen.of(new_alsos)
+  var app = App { course, sheet, not_in_sheet, added_at_start: added, new_alsos: added, taken_out }
   app.open(:queue)
   app
 }
@@ -188,6 +198,10 @@ fn App.note_change(edit self, notice: Str, take taken_out: List<Sentence> = []) 
   @has_merged = false
   @revision += 1
   @not_in_sheet = @sheet.missing(@course)
+  if not @added_at_start.is_empty() {
+    @new_alsos = Frozen.of(Set.of(@course.waiting().filter(one => @added_at_start.has(one))))
+  }
+
   @rows = listing.rows(@course, @tab)
 
   // The queue has been ranked again, so it goes back to its best offer.

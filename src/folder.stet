@@ -1,9 +1,11 @@
 // The files in a course's folder. Volunteers write the first two, and the program the others.
 import io
+import ./also
 import ./contributions { BadLines }
 import ./course { Course }
 import ./decisions { Resumed }
 import ./report
+import ./sentence { Sentence }
 import ./sheet { Sheet }
 import ./spelling { Word }
 
@@ -83,6 +85,13 @@ fn refuse_other_lessons(folder: Path, fresh: Course, sheet: Sheet) {
   found = io.read("{folder}/{lessons_file}") catch io.Error { reason: :missing, .. } { return }
   if found.is_empty() or found == report.lessons(fresh, sheet).bytes { return }
   fail Failure { message: "there's no {decisions_file}, so move {lessons_file} away to start anew" }
+}
+
+// Compares the lessons with those in the folder, so it has to come before they're written. A file
+// that can't be read, for any reason, shows no translation.
+pub fn new_alsos(folder: Path, course: Course, sheet: Sheet) -> Set<Sentence> {
+  before = io.read_text("{folder}/{lessons_file}") catch _ { "" }
+  also.newly_shown(course, before, report.lessons(course, sheet))
 }
 
 // The lock doesn't reach other computers, so in a synced folder their decisions can arrive at any

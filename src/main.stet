@@ -98,19 +98,39 @@ fn run(path: Path) -> ui.Ending {
   claim after run_on_screen returned _ { save_or_print called }
   claim after run_on_screen failed _ { save_or_print called }
 
+  // The old lessons are compared before they're replaced, and a failure doesn't hide the result.
+  claim before io.save(_, _, _) { folder.new_alsos returned _ }
+  claim after folder.new_alsos returned _ { run_on_screen returned _ or list_new_alsos called }
+
   _lock = folder.lock(path)
   (resumed, sheet, own_decisions) = folder.load(path)
-  var state = State { app: App.new(resumed.course, sheet, resumed.taken_out), own_decisions }
+  new_alsos = folder.new_alsos(path, resumed.course, sheet)
+  var state = State {
+    app: App.new(resumed.course, sheet, resumed.taken_out, new_alsos),
+    own_decisions,
+  }
 
   // The volunteers' files may have changed since the last run.
-  folder.write_reports(path, state.app.course, state.app.sheet, state.own_decisions)
+  folder.write_reports(path, state.app.course, state.app.sheet, state.own_decisions) catch e {
+    list_new_alsos(state.app)
+    fail e
+  }
+
   ending = run_on_screen(path, edit state) catch e {
+    list_new_alsos(state.app)
     save_or_print(path, edit state)
     fail Failure { message: "can't use the terminal: {e}" }
   }
 
   save_or_print(path, edit state)
   ending
+}
+
+// With no screen to count them, the speaker has to be told here, as the next start won't know.
+fn list_new_alsos(app: App) {
+  for one in app.new_alsos.keys() {
+    complain("check this new Also: “{one.samoan}” ({one.translation})")
+  }
 }
 
 fn complain(message: Str) { Log.line("one-new-word: {system.unquoted_line(message)}") }

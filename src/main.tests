@@ -1017,3 +1017,36 @@ test "a start that ends without a screen still tells of a translation that it ad
     expect outcome.stderr.contains("check this new Also: “ʻO le tama.” (The father.)")
   })
 }
+
+test "a lessons.txt that can't be read shows nothing, but other line endings change nothing"
+    with scenarios {
+  with_rows([boy, father], () => {
+    write_file("course/decisions.json", saved_decisions([boy]))
+    quit(open_course())
+    is_unreadable = each(false, true)
+    var lessons = file("lessons.txt").replace("\n", "\r\n").into_bytes()
+    if is_unreadable { lessons.push(0xff) }
+    write_file("course/lessons.txt", lessons)
+    program = open_course()
+    press(program, "3", "Waiting: 1 of 1")
+    expect screen_of(program).contains("1 new Also went") == is_unreadable
+    quit(program)
+  })
+}
+
+test "a new Also is marked only while it waits unchanged" with scenarios {
+  with_rows([boy, father], () => {
+    write_file("course/decisions.json", saved_decisions([boy]))
+    program = open_course()
+    for (keys, notice) in [("a", "Accepted:"), ("s", "Saved for"), ("e\t!\r", "Corrected:")] {
+      press(program, "3{keys}", notice)
+      expect not screen_of(program).contains("new Also")
+      press(program, "u", "1 new Also went")
+      expect marked_rows(program) == ["practice ʻO le tama. The father."]
+    }
+
+    press(program, "2x3", "Waiting: 1 of 2")
+    expect marked_rows(program) == ["1 new ʻO le tama. The father."]
+    quit(program)
+  })
+}

@@ -30,6 +30,7 @@ const help = """
   """
 
 const missing = Style { color: :magenta }
+const unchecked = Style { color: :cyan }
 
 // This runs again after every key, so it changes the state only inside a handler.
 pub fn show(edit app: App) {
@@ -39,6 +40,7 @@ pub fn show(edit app: App) {
   show_rows(edit app)
   ui.column(padding: (1, 0), () => {
     if not app.not_in_sheet.is_empty() { show_missing_count(app.not_in_sheet.size) }
+    if not app.new_alsos.is_empty() { show_new_also_count(app.new_alsos.size) }
     ui.label(app.notice)
     if app.has_merged {
       ui.text("Two sentences became one, and u separates them.", style: flag)
@@ -62,6 +64,11 @@ fn quit_at_ctrl_c(event: tui.Event) -> Bool {
 
 fn show_missing_count(count: Size) {
   ui.label("{count.with_noun("sentence is", "sentences are")} not in the sheet.", style: missing)
+}
+
+fn show_new_also_count(count: Size) {
+  counted = count.with_noun("new Also", "new Alsos")
+  ui.text("{counted} went into the lessons. Press 3 to check the Waiting tab.", style: unchecked)
 }
 
 fn show_taken_out(sentences: [Sentence]) {
@@ -133,16 +140,19 @@ fn show_rows(edit app: App) {
   ui.panel(title, padding: (1, 0), () => card.show(app.rows[app.selected], other_translations))
   app.selected = ui.list(app.tab.name, app.rows.size, app.selected, at => {
     row = app.rows[at]
-    show_row(row, row.sentence() is some(sentence) and app.not_in_sheet.has(sentence))
+    is_missing = row.sentence() is some(sentence) and app.not_in_sheet.has(sentence)
+    is_new_also = app.tab is :waiting and app.new_alsos.has(row.shown_sentence())
+    show_row(row, is_missing, is_new_also)
   })
 }
 
-fn show_row(row: Row, is_missing: Bool) {
+fn show_row(row: Row, is_missing: Bool, is_new_also: Bool) {
   ui.row(gap: 1, padding: (2, 0), () => {
     show_samoan(row)
     ui.row(width: :percent(38), gap: 1, () => {
       ui.label(row.shown_sentence().translation, style: muted, width: :fill)
       if is_missing { ui.label("not in the sheet", style: missing) }
+      if is_new_also { ui.label("new Also", style: unchecked) }
     })
   })
 }

@@ -96,7 +96,7 @@ fn main() {
   check_words_taught(sentence_count)
 
   write_course(["Second", "Sentence", "Third", "Second"])
-  review([("2", "Second 1. / Third 1.")])
+  review([("2", "Second 1. / Third 1."), ("3r", "1,999 new Alsos"), ("u", "2,000 new Alsos")])
   check_words_taught(sentence_count)
   check_other_translations()
 }
