@@ -37,7 +37,9 @@ pub fn show(edit app: App) {
   ui.intercept_keys(event => quit_at_ctrl_c(event))
   show_progress(app.course.order)
   show_tabs(edit app)
-  show_rows(edit app)
+
+  // This gets the room that's left, so that a tall card can't squeeze out the notices.
+  ui.column(height: :fill, () => show_rows(edit app))
   ui.column(padding: (1, 0), () => {
     if not app.not_in_sheet.is_empty() { show_missing_count(app.not_in_sheet.size) }
     if not app.new_alsos.is_empty() { show_new_also_count(app.new_alsos.size) }

@@ -374,3 +374,14 @@ test "only the queue and the lessons show other translations, even of a flag or 
     expect lines.any(line => line.starts_with("Also")) == is_shown
   }
 }
+
+test "a card that's taller than the screen hides neither a new Also nor a merge" {
+  story =
+    ["one", "one!", "two"].map(translation => Sentence.new("le tama ".repeat(400), translation))
+  var course = Course.new(vocabulary("le"), story)
+  course.accept(story[0], 0)
+  var app = App.new(course, samples.sheet_of(story), new_alsos: Set.of(story[1..]))
+  screen = press(edit app, "3e\t\x7f\r")
+  expect screen.contains("1 new Also went") and screen.contains("Two sentences became one")
+  expect screen.lines().any(line => line.contains("two") and line.contains("new Also"))
+}
