@@ -26,8 +26,8 @@ after each decision, so copy the lessons before you edit them.
 If decisions.json is changed while the course is open, as in a synced folder, the program writes
 none of its four files, and nothing is merged. The screen says NOT SAVED at your next decision. If
 you've made any decision in this run, even before the change, quitting says that the file was
-changed, prints your decisions and exits with 1. If you only looked, it leaves quietly. A change that
-arrives during a save, or after you quit, can't be noticed, so volunteers should take turns.
+changed, prints your decisions and exits with 1. If you only looked, it leaves quietly. A change
+that arrives during a save, or after you quit, can't be noticed, so volunteers should take turns.
 
 A decisions.json that's merely missing is written again at the next decision. Quitting writes it
 too, if this run ever read or wrote it. If that fails, it prints your decisions and exits with 1.
@@ -87,9 +87,10 @@ Rows that you add or delete show at the next start.
 
 A waiting sentence is a *new Also* if starting writes its translation into lessons.txt, and the
 lessons.txt that was there didn't show that translation under that Samoan. A missing or unreadable
-file shows none. The screen counts them, and the Waiting tab marks each one "new Also" while it waits
-unchanged. If the start fails before it can show them, it lists them with its error. You're told
-only in that run: by the next start the line is in lessons.txt already, whether or not you checked it.
+file shows none. The screen counts them, and the Waiting tab marks each one "new Also" while it
+waits unchanged. If the start fails before it can show them, it lists them with its error. You're
+told only in that run: by the next start the line is in lessons.txt already, whether or not you
+checked it.
 
 ## Correcting a sentence
 `e` opens the selected sentence in an editor. Arrows, Backspace and pasting work, and letters are
@@ -111,9 +112,11 @@ the tab where the one will be. Afterwards the screen says that they became one, 
 them. To get both back after you've quit, with the course closed:
 1. Keep a copy of decisions.json, and open it in a text editor.
 2. Under `"corrections"`, delete the entry whose `"earlier"` is the sentence that you lost, from the
-   `{` before `"earlier"` to its matching `}`. If you had corrected that sentence before, do the same
-   for its earlier texts. Leave a comma between the entries that remain, and none after the last.
-3. See that the sheet has a row for each of the two, with the text that you want, and open the course.
+   `{` before `"earlier"` to its matching `}`. If you had corrected that sentence before, do the
+   same for its earlier texts. Leave a comma between the entries that remain, and none after the
+   last.
+3. See that the sheet has a row for each of the two, with the text that you want, and open the
+   course.
 
 The sentence that you lost is waiting again, and the other has whichever decision the one had. If
 that was meant for the lost one, remove it with `x`, and decide again.
@@ -188,7 +191,8 @@ Only tested:
 - The screen, the editor and its preview, what each key does, and undo. That includes putting an
   accepted sentence at the place that the queue found for it, from any tab.
 - Marking a decision as unsaved, keeping decisions and corrections from one run to the next, and
-  saving through kills, power cuts and a full disk.
+  saving through kills, power cuts and a full disk. So is putting back a missing decisions.json
+  after a run in which you only looked.
 
 Checked as it runs: that a decision is about one of the course's sentences and a place that exists,
 that undo never accepts a reserved sentence, and that decisions.json lists no sentence twice, and

@@ -1,4 +1,6 @@
 # Reviews
+The bug below has since been fixed, and the owner has settled the questions of both reviews.
+README.md and NOTES.md say what holds today.
 
 ## 2027-01-08, at 2cff1f2
 One bug was found. The starting words in every example are "ʻo le".
