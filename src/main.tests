@@ -998,7 +998,9 @@ test "each start tells of exactly the waiting translations that it adds to the l
         not decided.has(row) and is_printed(row, after) and not is_printed(row, before)
       })
 
-      expect marked_rows(program) == added.map(row => "practice {row.replace(",", " ")}")
+      // A row may be a repair, which has another tag and is listed first.
+      untagged = marked_rows(program).map(row => Text(row.cut(' ').1 else panic("it has no tag")))
+      expect untagged.sorted() == added.map(row => row.replace(",", " ")).sorted()
       expect screen_of(program).contains("\n {added.size} new Also") == (added.size > 0)
       quit(program)
     }
