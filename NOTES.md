@@ -1,10 +1,5 @@
 # Notes
 
-## Open questions
-- **Should Ctrl-C always exit with 0?** Taken as yes, so it's just like `q`. It used to exit with
-  130, but the case about a deleted decisions.json asks for 0, and it would be odd for the code to
-  be 0 only when that file was missing.
-
 ## Rules that must always hold
 1. No sentence in the lessons has more than one word that I haven't met in the starting vocabulary
    or in an earlier sentence of the lessons.
@@ -94,3 +89,4 @@
   then counts as changed, and a decision that was undone still counts as one made in this run.
 - If nothing is unsaved, quitting puts back a missing decisions.json byte for byte, and no report.
 - Undo goes back as far as the start of this run.
+- Ctrl-C quits exactly as `q` does, with the same exit code.
