@@ -1,16 +1,10 @@
 // These type into the whole view, since its keys mustn't act while the editor is open.
 import random
+import ./keyboard { down, erase, escape, left, pasted }
 import ./listing { Tab }
 import ./samples { app_of, course_of, random_course, said, vocabulary }
 import ./sentence { Sentence }
 import ./view
-
-const left = "\x1b[D"
-const down = "\x1b[B"
-const escape = "\x1b"
-
-// Enough backspaces to empty any field in these tests.
-const erase = "\x7f".repeat(30)
 
 // The session lasts from key to key, as it holds the focus.
 type Speaker { app: App, session: ui.Session = ui.Session.new((80, 24)) }
@@ -41,8 +35,6 @@ fn speaker_of(accepted: [Sentence], waiting: [Sentence] = []) -> Speaker {
   _ = speaker.press("2")
   speaker
 }
-
-fn pasted(text: Str) -> Text { "\x1b[200~{text}\x1b[201~" }
 
 test "a length mark is previewed, canceled, confirmed and undone" {
   father = Sentence.new("ʻO le tama.", "The father.")

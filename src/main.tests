@@ -7,6 +7,7 @@ import server/scenarios {
   CommandResult, HostProcess, becomes_true, power_loss, read_file, remove_file, set_disk_fault,
   run_command, start_command, write_file,
 }
+import ./keyboard { down, erase, escape, left, retranslate }
 
 const sheet = """
   samoan,translation
@@ -542,16 +543,8 @@ test "questions, translations and saved decisions aren't refused as damaged" wit
   })
 }
 
-const down = "\x1b[B"
-
-// Enough backspaces to empty any field in these tests.
-const erase = "\x7f".repeat(30)
-
-// The keys that give the selected sentence this translation.
-fn retranslate(translation: Str) -> Text { "e\t{erase}{translation}\r" }
-
 fn cancel(program: HostProcess) {
-  program.type_text("\x1b")
+  program.type_text(escape)
   expect becomes_true(5s, () => not screen_of(program).contains("Esc cancel"))
 }
 
@@ -637,7 +630,7 @@ test "undoing a correction leaves the files as they were" with scenarios {
     program = open_course()
     press(program, "aa", "Accepted: ʻO le tama lenei.")
     before = written_files()
-    press(program, "2e\x1b[D=\r", "1 flagged")
+    press(program, "2e{left}=\r", "1 flagged")
     expect file("lessons.txt").contains("New: tamā") and lines_to_fix() == [2]
     press(program, "u", "Undone")
     expect written_files() == before and lines_to_fix().is_empty()
@@ -889,7 +882,7 @@ test "a translation that's rejected or corrected leaves the lesson, until that's
       (Text("r"), "Rejected:", ""),
       (retranslate("The child."), "Corrected:", "    Also: The child.\n"),
       (retranslate("The boy."), "Corrected:", ""),
-      (Text("e\x1b[D=\r"), "Corrected: ʻO le tamā.", ""),
+      (Text("e{left}=\r"), "Corrected: ʻO le tamā.", ""),
     )
     press(program, keys, notice)
     expect before.contains("chlid")
@@ -950,7 +943,7 @@ test "a translation that a start adds to the lessons is counted and marked, in t
 test "a rejected translation whose Samoan was mended in the sheet is a new Also" with scenarios {
   with_rows([father, "ʻO le tama.,The mother."], () => {
     first = open_course()
-    press(first, "a3r2e\x1b[D=\r", "Corrected: ʻO le tamā.")
+    press(first, "a3r2e{left}=\r", "Corrected: ʻO le tamā.")
     quit(first)
 
     write_sheet(["ʻO le tamā.,The father.", "ʻO le tamā.,The mother."])

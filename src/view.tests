@@ -6,9 +6,8 @@ import ./samples {
   Drawn, app_of, as_written, course_of, has_respectful_twin, random_course, said, vocabulary,
 }
 import ./decisions
+import ./keyboard { down }
 import ./queue
-
-const down = "\x1b[B"
 
 // Types the keys, and returns the text on the screen.
 fn press(edit app: App, keys: Str) -> Text {
@@ -141,7 +140,7 @@ table Keystroke | keys: Str {
   save          | "s"
   remove        | "x"
   undo          | "u"
-  next          | "\x1b[B"
+  next          | down
   next_flag     | "f"
   lessons       | "2"
   waiting       | "3"
