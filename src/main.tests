@@ -9,17 +9,28 @@ import server/scenarios {
 }
 import ./keyboard { down, erase, escape, left, retranslate }
 
-const sheet = """
-  samoan,translation
-  Sau le tama.,The boy comes.
-  Le tama.,The boy.
-  Le maota.,The residence.
-  """
+// Rows for the sheet.
+const boy = "ʻO le tama.,The boy."
+const child = "ʻO le tama.,The child."
+const son = "ʻO le tama.,The son."
+const father = "ʻO le tama.,The father."  // It lacks its length mark.
+const this_boy = "ʻO le tama lenei.,This is the boy."
+const house = "ʻO le fale.,The house."
+const hose = "ʻO le fale.,The hose."
+const this_house = "ʻO le fale lenei.,This is the house."
+const boat = "ʻO le vaʻa.,The boat."
+const residence = "ʻO le maota.,The residence."
 
-fn with_course(scene: fn()) {
-  files = [("course/sentences.csv", sheet.bytes), ("course/starting-words.txt", "le".bytes)]
+// Runs the scene with a course that has these rows, and whose learners start with "ʻo le".
+fn with_course(rows: [Str], scene: fn()) {
+  sheet = sheet_text(rows)
+  files = [("course/sentences.csv", sheet.bytes), ("course/starting-words.txt", "ʻo le".bytes)]
   scenarios.run(main, autostart: false, files: files, scene)
 }
+
+fn write_sheet(rows: [Str]) { write_file("course/sentences.csv", sheet_text(rows)) }
+
+fn sheet_text(rows: [Str]) -> Text { "samoan,translation\n{rows.join("\n")}\n" }
 
 fn screen_of(program: HostProcess) -> Text {
   var pane = tui.Pane.new(80, 24, 0)
@@ -52,15 +63,15 @@ fn refusal(message: Str) -> CommandResult {
 }
 
 test "a course is reviewed from its folder" with scenarios {
-  with_course(() => {
+  with_course([this_boy, boy, residence], () => {
     program = open_course()
-    press(program, "a", "Accepted: Le tama.")
+    press(program, "a", "Accepted: ʻO le tama.")
     quit(program)
   })
 }
 
 test "Ctrl-C quits as q does, even from the help or the editor" with scenarios {
-  with_course(() => {
+  with_course([this_boy, boy, residence], () => {
     program = open_course()
     program.type_text("{each("", "?", "e=")}\x03")
     expect program.wait_for_exit(5s) == 0 and read_file("course/decisions.json") is none
@@ -68,7 +79,7 @@ test "Ctrl-C quits as q does, even from the help or the editor" with scenarios {
 }
 
 test "losing the terminal's input isn't a success" with scenarios {
-  with_course(() => {
+  with_course([this_boy, boy, residence], () => {
     program = open_course()
     program.close_input()
     expect program.wait_for_exit(5s) == 130
@@ -76,7 +87,7 @@ test "losing the terminal's input isn't a success" with scenarios {
 }
 
 test "it says what keeps it from starting" with scenarios {
-  with_course(() => {
+  with_course([this_boy, boy, residence], () => {
     expect run_command("course").stderr.contains("can't use the terminal")
     remove_file("course/starting-words.txt")
     expect run_command("course") == refusal("course/starting-words.txt: no such file or folder")
@@ -89,20 +100,21 @@ test "it says what keeps it from starting" with scenarios {
 fn file(name: Str) -> Text { read_file("course/{name}") else panic("there's no {name}") }
 
 test "the reports are written at the start, and follow each decision" with scenarios {
-  with_course(() => {
+  with_course([this_boy, boy, residence], () => {
+    untouched = file("sentences.csv")
     program = open_course()
     expect file("lessons.txt") == "There are no lessons yet.\n"
     expect file("words-needed.txt").contains("maota")
-    press(program, "as", "Saved for respectful speech: Le maota.")
+    press(program, "as", "Saved for respectful speech: ʻO le maota.")
     expect file("lessons.txt").contains("New: tama\n\nRespectful speech")
     expect not file("words-needed.txt").contains("maota")
     quit(program)
-    expect file("sentences.csv") == sheet
+    expect file("sentences.csv") == untouched
   })
 }
 
 test "marks in the volunteers' two files reach the lessons, however they're typed" with scenarios {
-  with_course(() => {
+  with_course([this_boy, boy, residence], () => {
     write_file("course/starting-words.txt", "\u{feff}'O, LE\r\ntama\u{304} ava")
     write_file(
       "course/sentences.csv",
@@ -119,27 +131,27 @@ test "marks in the volunteers' two files reach the lessons, however they're type
 
 test "a decision on the screen survives a signal and a power cut" with scenarios {
   signal: unix.SignalKind = each(:term, :kill)
-  with_course(() => {
+  with_course([this_boy, boy, residence], () => {
     first = open_course()
-    press(first, "a", "Accepted: Le tama.")
+    press(first, "a", "Accepted: ʻO le tama.")
     first.signal(signal)
     expect first.wait_for_exit(10s) is not none
     power_loss()
 
     second = open_course()
-    expect shows(second, "Sau le tama.") and file("lessons.txt").contains("New: tama")
+    expect shows(second, "ʻO le tama lenei.") and file("lessons.txt").contains("New: tama")
     quit(second)
   })
 }
 
 test "whatever fails in a save, the course opens with every confirmed decision" with scenarios {
-  with_course(() => {
+  with_course([this_boy, boy, residence], () => {
     program = open_course()
-    press(program, "a", "Accepted: Le tama.")
+    press(program, "a", "Accepted: ʻO le tama.")
     var is_confirmed = false
     simulate(() => {
       program.type_text("a")
-      is_confirmed = shows(program, "Accepted: Le maota.")
+      is_confirmed = shows(program, "Accepted: ʻO le maota.")
         and not program.terminal_output().contains("NOT SAVED")
     })
 
@@ -152,7 +164,7 @@ test "whatever fails in a save, the course opens with every confirmed decision" 
 }
 
 test "a failed save is shown, and is tried again" with scenarios {
-  with_course(() => {
+  with_course([this_boy, boy, residence], () => {
     program = open_course()
     set_disk_fault(:full)
     press(program, "a", "NOT SAVED")
@@ -165,29 +177,29 @@ test "a failed save is shown, and is tried again" with scenarios {
 
 test "a failed save is tried once more, however the program is stopped" with scenarios {
   signal: unix.SignalKind? = each(:term, :hup, none)
-  with_course(() => {
+  with_course([this_boy, boy, residence], () => {
     program = open_course()
     set_disk_fault(:full)
     press(program, "a", "NOT SAVED")
     set_disk_fault(:ok)
     if signal is some(kind) { program.signal(kind) } else { program.close_input() }
     expect program.wait_for_exit(1s) is not none
-    expect file("decisions.json").contains("Le tama.")
+    expect file("decisions.json").contains("ʻO le tama.")
   })
 }
 
 test "decisions that can't be saved are printed at the end" with scenarios {
-  with_course(() => {
+  with_course([this_boy, boy, residence], () => {
     program = open_course()
     set_disk_fault(:full)
     program.type_text("aq")
     expect program.wait_for_exit(5s) == 1
-    expect program.terminal_output().contains(`"samoan": "Le tama."`)
+    expect program.terminal_output().contains(`"samoan": "ʻO le tama."`)
   })
 }
 
 test "a second speaker is kept out until the first has finished" with scenarios {
-  with_course(() => {
+  with_course([this_boy, boy, residence], () => {
     first = open_course()
     expect run_command("course") == refusal("this course is already open somewhere else")
     quit(first)
@@ -196,7 +208,7 @@ test "a second speaker is kept out until the first has finished" with scenarios 
 }
 
 test "damaged decisions are left alone" with scenarios {
-  with_course(() => {
+  with_course([this_boy, boy, residence], () => {
     write_file("course/decisions.json", "shopping list")
     expect run_command("course").stderr.starts_with("one-new-word: decisions.json: ")
     expect file("decisions.json") == "shopping list"
@@ -204,7 +216,7 @@ test "damaged decisions are left alone" with scenarios {
 }
 
 test "a new course doesn't overwrite lessons that are already there" with scenarios {
-  with_course(() => {
+  with_course([this_boy, boy, residence], () => {
     write_file("course/lessons.txt", "our first draft")
     expect run_command("course")
       == refusal("there's no decisions.json, so move lessons.txt away to start anew")
@@ -212,21 +224,8 @@ test "a new course doesn't overwrite lessons that are already there" with scenar
   })
 }
 
-fn write_sheet(rows: [Str]) {
-  write_file("course/sentences.csv", "samoan,translation\n{rows.join("\n")}\n")
-}
-
-// A course with these rows, whose learners start with "ʻo le".
-fn with_rows(rows: [Str], scene: fn()) {
-  with_course(() => {
-    write_sheet(rows)
-    write_file("course/starting-words.txt", "ʻo le")
-    scene()
-  })
-}
-
 test "respectful Samoan stays out of the lessons when its translation is corrected" with scenarios {
-  with_rows(["ʻO le maota.,The residnce."], () => {
+  with_course(["ʻO le maota.,The residnce."], () => {
     first = open_course()
     press(first, "s", "Saved for respectful speech")
     quit(first)
@@ -257,11 +256,12 @@ fn saved_row(row: Str) -> Text {
 }
 
 test "saved decisions that teach respectful Samoan open with it taken out" with scenarios {
-  a = "ʻO le maota.,The residence."
-  b = "ʻo le MAOTA!,The chief's house!"
-  c = "ʻO le maota lenei.,This is the residence."
-  with_rows([a, b, c], () => {
-    write_file("course/decisions.json", saved_decisions([a, c], respectful: [b]))
+  chiefs_house = "ʻo le MAOTA!,The chief's house!"
+  this_residence = "ʻO le maota lenei.,This is the residence."
+  with_course([residence, chiefs_house, this_residence], () => {
+    write_file("course/decisions.json", saved_decisions([residence, this_residence], respectful: [
+      chiefs_house,
+    ]))
     program = open_course()
     expect shows(program, "1 sentence was taken out of the lessons")
     expect screen_of(program).contains("ʻO le maota.") and screen_of(program).contains("1 flagged")
@@ -273,12 +273,9 @@ test "saved decisions that teach respectful Samoan open with it taken out" with 
     press(program, "\x1b[B", "Queue: 2 of 2")
     expect screen_of(program).contains("Needed by   ʻO le maota lenei.")
     quit(program)
-    expect file("decisions.json") == saved_decisions([c])
+    expect file("decisions.json") == saved_decisions([this_residence])
   })
 }
-
-const boy = "ʻO le tama.,The boy."
-const house = "ʻO le fale.,The house."
 
 fn written_files() -> List<Text?> {
   ["decisions.json", "lessons.txt", "words-needed.txt", "rows-to-fix.txt"].map(
@@ -288,7 +285,7 @@ fn written_files() -> List<Text?> {
 
 test "decisions that arrive while the course is open aren't overwritten" with scenarios {
   is_before_first_save = each(false, true)
-  with_rows([boy, house], () => {
+  with_course([boy, house], () => {
     program = open_course()
     if not is_before_first_save { press(program, "a", "Accepted: ʻO le tama.") }
     write_file("course/decisions.json", saved_decisions([boy, house]))
@@ -308,7 +305,7 @@ test "decisions that arrive while the course is open aren't overwritten" with sc
 
 test "decisions.json can be replaced by a copy of itself, or deleted" with scenarios {
   is_deleted = each(false, true)
-  with_rows([boy, house], () => {
+  with_course([boy, house], () => {
     program = open_course()
     press(program, "a", "Accepted: ʻO le tama.")
     sync_decisions(if is_deleted { none } else { file("decisions.json") })
@@ -320,7 +317,7 @@ test "decisions.json can be replaced by a copy of itself, or deleted" with scena
 }
 
 test "a save that failed partway isn't taken for someone else's" with scenarios {
-  with_rows([boy, house], () => {
+  with_course([boy, house], () => {
     program = open_course()
     for (keys, expected) in [("a", "Accepted"), ("r", "Rejected")] {
       set_disk_fault(:error_after(each(0, 1)))
@@ -349,7 +346,7 @@ test "a save replaces just what this run last read or wrote, or a missing file" 
   begins_with_decisions: Bool,
   events: [SyncEvent; 6],
 ) with scenarios {
-  with_rows([boy, house], () => {
+  with_course([boy, house], () => {
     // `own` has each decisions.json that the program has read or written, with the latest last.
     var own = List<Text>(), is_boy_accepted = false, is_unsaved = false
     if begins_with_decisions {
@@ -406,10 +403,7 @@ fn sync_decisions(contents: Text?) {
   }
 }
 
-const the_boat = "ʻO le vaʻa.,The boat."
-const residence = "ʻO le maota.,The residence."
-
-fn four_decisions() -> Text { saved_decisions([boy, house], [residence], [the_boat]) }
+fn four_decisions() -> Text { saved_decisions([boy, house], [residence], [boat]) }
 
 // Returns what the program printed once it had given the screen back.
 fn printed_by(program: HostProcess) -> Text {
@@ -419,7 +413,7 @@ fn printed_by(program: HostProcess) -> Text {
 }
 
 test "quitting writes decisions.json again, if this run read or wrote it" with scenarios {
-  with_rows([boy, house, the_boat, residence], () => {
+  with_course([boy, house, boat, residence], () => {
     quit(open_course())
     expect read_file("course/decisions.json") is none
 
@@ -437,7 +431,7 @@ test "quitting writes decisions.json again, if this run read or wrote it" with s
 }
 
 test "decisions are printed if their missing file can't be written again" with scenarios {
-  with_rows([boy, house, the_boat, residence], () => {
+  with_course([boy, house, boat, residence], () => {
     write_file("course/decisions.json", four_decisions())
     program = open_course()
     remove_file("course/decisions.json")
@@ -464,7 +458,7 @@ fn leave(program: HostProcess, way: WayOut) -> Int {
 
 test "however the program ends, a missing decisions.json is back as it was" with scenarios {
   (way, has_decided) = (each(WayOut.all), each(false, true))
-  with_rows([boy, house], () => {
+  with_course([boy, house], () => {
     // The program wouldn't write this blank line itself.
     write_file("course/decisions.json", saved_decisions([boy]) + "\n")
     program = open_course()
@@ -479,7 +473,7 @@ test "however the program ends, a missing decisions.json is back as it was" with
 }
 
 test "quitting prints the decisions if an older file came after the last of them" with scenarios {
-  with_rows([boy, house, the_boat, residence], () => {
+  with_course([boy, house, boat, residence], () => {
     program = open_course()
     press(program, "a", "Accepted: ʻO le tama.")
     older = file("decisions.json")
@@ -494,7 +488,7 @@ test "quitting prints the decisions if an older file came after the last of them
 
 test "quitting is quiet after an exact copy arrives, or if nothing was decided" with scenarios {
   has_decided = each(false, true)
-  with_rows([boy, house, the_boat, residence], () => {
+  with_course([boy, house, boat, residence], () => {
     write_file("course/decisions.json", saved_decisions([boy]))
     program = open_course()
     if has_decided { press(program, "ars", "Saved for respectful speech") }
@@ -515,7 +509,7 @@ fn refused_lines() -> List<Text> {
 
 test "every line with a damaged mark is named, and nothing is written" with scenarios {
   damaged: [Str] = ["?O le va?a.,The boat.", "ʻO le ʻ ava.,The kava.", "'Sau le tama',He comes."]
-  with_rows([boy] + damaged, () => {
+  with_course([boy] + damaged, () => {
     in_sheet = [3, 4, 5].map(line => "sentences.csv: line {line}")
     expect refused_lines() == in_sheet
     write_file("course/starting-words.txt", "ʻo le va?a")
@@ -526,7 +520,7 @@ test "every line with a damaged mark is named, and nothing is written" with scen
 }
 
 test "a replacement character is refused in Samoan, but not in a translation" with scenarios {
-  with_rows(["ʻO le �ava.,The kava.", "ʻO le tama.,The boy�s."], () => {
+  with_course(["ʻO le �ava.,The kava.", "ʻO le tama.,The boy�s."], () => {
     expect refused_lines() == ["sentences.csv: line 2"]
     write_file("course/starting-words.txt", "ʻo le\ntam�")
     expect refused_lines() == ["sentences.csv: line 2", "starting-words.txt: line 2"]
@@ -535,7 +529,7 @@ test "a replacement character is refused in Samoan, but not in a translation" wi
 
 test "questions, translations and saved decisions aren't refused as damaged" with scenarios {
   question = "'O ai? ‘O le tama.,Who?It's the boys' friend."
-  with_rows([question, "ʻO le ʻĀiga: ʻo le tamā.,The family: the father."], () => {
+  with_course([question, "ʻO le ʻĀiga: ʻo le tamā.,The family: the father."], () => {
     write_file("course/decisions.json", saved_decisions(["ʻO le ʻ ava.,The kava."]))
     quit(open_course())
     expect file("lessons.txt")
@@ -559,7 +553,7 @@ test "text that was read as Windows-1252 is refused, in the sheet and the editor
   samoan = [
     "ʻO le lā.", "'O le lÄ“.", "Ê»O le fale.", "â€˜O le fale.", "ʻO le tÅ«.", "ʻO le tamaÌ„.",
   ]
-  with_rows([samoan.map(one => "{one},The sun.").join("\n")], () => {
+  with_course([samoan.map(one => "{one},The sun.").join("\n")], () => {
     expect refused_lines() == [3, 4, 5, 6, 7].map(line => "sentences.csv: line {line}")
     expect run_command("course").stderr.count("seems to have been read in the wrong encoding") == 5
 
@@ -574,7 +568,7 @@ test "text that was read as Windows-1252 is refused, in the sheet and the editor
 }
 
 test "a control character from Latin-1 is refused, and named by its code" with scenarios {
-  with_rows(["\u{91}O le ava.,The reef passage.", "\u{91}O le \u{91}ava.,The kava."], () => {
+  with_course(["\u{91}O le ava.,The reef passage.", "\u{91}O le \u{91}ava.,The kava."], () => {
     write_file("course/starting-words.txt", "\u{91}o le")
     expect refused_lines()
       == ["sentences.csv: line 2", "sentences.csv: line 3", "starting-words.txt: line 1"]
@@ -584,7 +578,7 @@ test "a control character from Latin-1 is refused, and named by its code" with s
 }
 
 test "a small ä, a translation and a saved decision aren't refused as garbled" with scenarios {
-  with_rows(["ʻO le tamä.,The fatherâ€™s Ä."], () => {
+  with_course(["ʻO le tamä.,The fatherâ€™s Ä."], () => {
     if each(false, true) {
       write_file("course/decisions.json", saved_decisions(["ʻO le lÄ“.,The sun."]))
     }
@@ -595,12 +589,9 @@ test "a small ä, a translation and a saved decision aren't refused as garbled" 
   })
 }
 
-const hose = "ʻO le fale.,The hose."
-const this_house = "ʻO le fale lenei.,This is the house."
-
 test "a corrected translation keeps its place, and its row is listed until it's fixed"
     with scenarios {
-  with_rows([boy, hose, this_house], () => {
+  with_course([boy, hose, this_house], () => {
     untouched = file("sentences.csv")
     first = open_course()
     press(first, "3aaa", "Accepted: ʻO le fale lenei.")
@@ -626,7 +617,7 @@ test "a corrected translation keeps its place, and its row is listed until it's 
 }
 
 test "undoing a correction leaves the files as they were" with scenarios {
-  with_rows(["ʻO le tama.,The father.", "ʻO le tama lenei.,This is the boy."], () => {
+  with_course([father, this_boy], () => {
     program = open_course()
     press(program, "aa", "Accepted: ʻO le tama lenei.")
     before = written_files()
@@ -640,7 +631,7 @@ test "undoing a correction leaves the files as they were" with scenarios {
 
 test "a sentence whose row was fixed is marked, until the same correction joins them"
     with scenarios {
-  with_rows([hose, this_house], () => {
+  with_course([hose, this_house], () => {
     first = open_course()
     press(first, "aa", "Accepted: ʻO le fale lenei.")
     quit(first)
@@ -664,7 +655,7 @@ test "a sentence whose row was fixed is marked, until the same correction joins 
 }
 
 test "a waiting sentence can join a rejected one, but an accepted one can't" with scenarios {
-  with_rows([house, hose, "ʻO le fale.,The huose."], () => {
+  with_course([house, hose, "ʻO le fale.,The huose."], () => {
     program = open_course()
     press(program, "ra2{retranslate("The house.")}", "already on the Rejected tab")
     cancel(program)
@@ -677,7 +668,7 @@ test "a waiting sentence can join a rejected one, but an accepted one can't" wit
 
 test "deleting a correction from decisions.json separates the two sentences, as README.md says"
     with scenarios {
-  with_rows([child, "ʻO le tamaitiiti.,The child."], () => {
+  with_course([child, "ʻO le tamaitiiti.,The child."], () => {
     first = open_course()
     press(first, "ae{erase}ʻO le tama.\r", "Two sentences became one")
     quit(first)
@@ -693,7 +684,7 @@ test "deleting a correction from decisions.json separates the two sentences, as 
 }
 
 test "a row with any earlier text is read as the latest" with scenarios {
-  with_rows(["ʻO le fale.,one", boy], () => {
+  with_course(["ʻO le fale.,one", boy], () => {
     first = open_course()
     press(first, retranslate("two") + retranslate("three"), "three")
     quit(first)
@@ -712,7 +703,7 @@ test "a row with any earlier text is read as the latest" with scenarios {
 }
 
 test "a correction that can't be saved is printed, and the print opens with it" with scenarios {
-  with_rows(["ʻO le maota.,The chief's residence."], () => {
+  with_course(["ʻO le maota.,The chief's residence."], () => {
     write_file("course/decisions.json", saved_decisions([], ["?O le maota.,The residence."]))
     first = open_course()
     expect shows(first, "Queue: 1 of 1")
@@ -738,7 +729,7 @@ test "a correction that can't be saved is printed, and the print opens with it" 
 
 test "whatever fails in saving a correction, the course opens with all of it or none"
     with scenarios {
-  with_rows([hose, this_house], () => {
+  with_course([hose, this_house], () => {
     program = open_course()
     press(program, "aa2e\t{erase}The house.", "Translation The house.")
     var is_confirmed = false
@@ -760,9 +751,6 @@ test "whatever fails in saving a correction, the course opens with all of it or 
   })
 }
 
-const child = "ʻO le tama.,The child."
-const son = "ʻO le tama.,The son."
-
 // The text of a lessons.txt with one lesson, whose entries have these lines.
 fn first_lesson(entries: [List<Text>]) -> Text {
   "Lesson 1\n========\n\n{entries.map(lines => lines.join("\n    ")).join("\n\n")}\n"
@@ -776,7 +764,7 @@ fn also_on_card(program: HostProcess) -> Text? {
 
 test "a lesson and a card list the other translations, whether or not they're accepted"
     with scenarios {
-  with_rows([boy, child, son], () => {
+  with_course([boy, child, son], () => {
     program = open_course()
     expect shows(program, "Queue: 1 of 3") and screen_of(program).contains("│ The boy.")
     expect also_on_card(program) == "The child. / The son."
@@ -807,8 +795,7 @@ test "a lesson and a card list the other translations, whether or not they're ac
 }
 
 test "a translation is listed once, however its Samoan's marks were typed" with scenarios {
-  boat = "ʻO le vaʻa.,The boat."
-  with_rows([boat, "'O le va'a.,The canoe.", "ʻO le va’a.,The canoe.", boat], () => {
+  with_course([boat, "'O le va'a.,The canoe.", "ʻO le va’a.,The canoe.", boat], () => {
     program = open_course()
     press(program, "a", "Accepted")
     expect file("lessons.txt")
@@ -819,7 +806,7 @@ test "a translation is listed once, however its Samoan's marks were typed" with 
 
 test "other capitals, punctuation or marks give no other translation" with scenarios {
   question = "ʻO le tama?,The boy?"
-  with_rows([boy, question, "ʻo le tama.,The lad.", "ʻO le tamā.,The father."], () => {
+  with_course([boy, question, "ʻo le tama.,The lad.", "ʻO le tamā.,The father."], () => {
     program = open_course()
     for number in 1..=4 {
       expect shows(program, "Queue: {number} of 4") and also_on_card(program) is none
@@ -834,7 +821,7 @@ test "other capitals, punctuation or marks give no other translation" with scena
 }
 
 test "another translation comes and goes with its row, at the next start" with scenarios {
-  with_rows([house], () => {
+  with_course([house], () => {
     first = open_course()
     press(first, "a", "Accepted")
     quit(first)
@@ -854,7 +841,7 @@ test "another translation comes and goes with its row, at the next start" with s
 }
 
 test "the unit on respectful speech lists no other translation" with scenarios {
-  with_rows(["ʻO le maota.,The residence.", "ʻO le maota.,The chief's house."], () => {
+  with_course([residence, "ʻO le maota.,The chief's house."], () => {
     program = open_course()
     press(program, "s", "Saved for respectful speech")
     expect file("lessons.txt") == """
@@ -874,7 +861,7 @@ test "the unit on respectful speech lists no other translation" with scenarios {
 
 test "a translation that's rejected or corrected leaves the lesson, until that's undone"
     with scenarios {
-  with_rows([boy, "ʻO le tama.,The chlid.", son], () => {
+  with_course([boy, "ʻO le tama.,The chlid.", son], () => {
     program = open_course()
     press(program, "a3", "│ The chlid.")
     before = file("lessons.txt")
@@ -893,8 +880,6 @@ test "a translation that's rejected or corrected leaves the lesson, until that's
   })
 }
 
-const father = "ʻO le tama.,The father."
-
 // Returns each row on the screen that's marked as a new Also, with its spaces tidied.
 fn marked_rows(program: HostProcess) -> List<Text> {
   screen = screen_of(program)
@@ -904,7 +889,7 @@ fn marked_rows(program: HostProcess) -> List<Text> {
 
 test "a translation that a start adds to the lessons is counted and marked, in that run"
     with scenarios {
-  with_rows([boy, child, house], () => {
+  with_course([boy, child, house], () => {
     first = open_course()
     press(first, "a", "Accepted: ʻO le tama.")
     expect not screen_of(first).contains("new Also")
@@ -941,7 +926,7 @@ test "a translation that a start adds to the lessons is counted and marked, in t
 }
 
 test "a rejected translation whose Samoan was mended in the sheet is a new Also" with scenarios {
-  with_rows([father, "ʻO le tama.,The mother."], () => {
+  with_course([father, "ʻO le tama.,The mother."], () => {
     first = open_course()
     press(first, "a3r2e{left}=\r", "Corrected: ʻO le tamā.")
     quit(first)
@@ -976,7 +961,7 @@ fn is_printed(row: Str, lessons: Str) -> Bool {
 test "each start tells of exactly the waiting translations that it adds to the lessons" (seed: u64)
     with scenarios {
   var rng = random.new(seed)
-  with_rows([], () => {
+  with_course([], () => {
     for _ in 0..3 {
       (rows, decided) = (random_rows(edit rng, 9), random_rows(edit rng, 4))
       write_sheet([rows.join("\n")])
@@ -1002,7 +987,7 @@ test "each start tells of exactly the waiting translations that it adds to the l
 
 test "a start that ends without a screen still tells of a translation that it added"
     with scenarios {
-  with_rows([boy, father], () => {
+  with_course([boy, father], () => {
     write_file("course/decisions.json", saved_decisions([boy]))
     is_report_blocked = each(false, true)
     if is_report_blocked { write_file("course/rows-to-fix.txt/in the way", "") }
@@ -1015,7 +1000,7 @@ test "a start that ends without a screen still tells of a translation that it ad
 
 test "a lessons.txt that can't be read shows nothing, but other line endings change nothing"
     with scenarios {
-  with_rows([boy, father], () => {
+  with_course([boy, father], () => {
     write_file("course/decisions.json", saved_decisions([boy]))
     quit(open_course())
     is_unreadable = each(false, true)
@@ -1030,7 +1015,7 @@ test "a lessons.txt that can't be read shows nothing, but other line endings cha
 }
 
 test "a new Also is marked only while it waits unchanged" with scenarios {
-  with_rows([boy, father], () => {
+  with_course([boy, father], () => {
     write_file("course/decisions.json", saved_decisions([boy]))
     program = open_course()
     for (keys, notice) in [("a", "Accepted:"), ("s", "Saved for"), ("e\t!\r", "Corrected:")] {
