@@ -1,7 +1,6 @@
 // These tests run the real main on a simulated machine.
 import json
 import random
-import unix
 import extra/tui
 import server/scenarios {
   CommandResult, HostProcess, becomes_true, power_loss, read_file, remove_file, set_disk_fault,
@@ -53,12 +52,30 @@ fn press(program: HostProcess, keys: Str, expected: Str) {
   expect shows(program, expected)
 }
 
-fn quit(program: HostProcess) {
-  program.type_text("q")
-  expect program.wait_for_exit(5s) == 0
+type WayOut = quit_key | ctrl_c | terminated | hung_up | input_closed | killed
+
+// Returns the exit code. The wait is too short for a failed save to be retried on its timer.
+fn leave(program: HostProcess, way: WayOut = :quit_key) -> Int {
+  match way {
+    :quit_key => program.type_text("q")
+    :ctrl_c => program.type_text("\x03")
+    :terminated => program.signal(:term)
+    :hung_up => program.signal(:hup)
+    :input_closed => program.close_input()
+    :killed => program.signal(:kill)
+  }
+
+  program.wait_for_exit(1s) else panic("it didn't end")
 }
 
-fn refusal(message: Str) -> CommandResult {
+// Returns what the program printed once it had given the screen back.
+fn printed_by(program: HostProcess) -> Text {
+  output = program.terminal_output()
+  after_screen = output.cut_text("\x1b[?1049l").1 else panic("it still has the screen")
+  after_screen.replace("\r\n", "\n")
+}
+
+fn failed_start(message: Str) -> CommandResult {
   CommandResult { exit_code: 1, stderr: "one-new-word: {message}\n" }
 }
 
@@ -66,23 +83,21 @@ test "a course is reviewed from its folder" with scenarios {
   with_course([this_boy, boy, residence], () => {
     program = open_course()
     press(program, "a", "Accepted: ʻO le tama.")
-    quit(program)
+    expect leave(program) == 0
   })
 }
 
 test "Ctrl-C quits as q does, even from the help or the editor" with scenarios {
   with_course([this_boy, boy, residence], () => {
     program = open_course()
-    program.type_text("{each("", "?", "e=")}\x03")
-    expect program.wait_for_exit(5s) == 0 and read_file("course/decisions.json") is none
+    program.type_text(each("", "?", "e="))
+    expect leave(program, :ctrl_c) == 0 and read_file("course/decisions.json") is none
   })
 }
 
 test "losing the terminal's input isn't a success" with scenarios {
   with_course([this_boy, boy, residence], () => {
-    program = open_course()
-    program.close_input()
-    expect program.wait_for_exit(5s) == 130
+    expect leave(open_course(), :input_closed) == 130
   })
 }
 
@@ -90,10 +105,11 @@ test "it says what keeps it from starting" with scenarios {
   with_course([this_boy, boy, residence], () => {
     expect run_command("course").stderr.contains("can't use the terminal")
     remove_file("course/starting-words.txt")
-    expect run_command("course") == refusal("course/starting-words.txt: no such file or folder")
+    expect run_command("course")
+      == failed_start("course/starting-words.txt: no such file or folder")
     write_file("course/sentences.csv", "samoan,translation\nIoe.,")
     expect run_command("course")
-      == refusal("sentences.csv: line 2: the sentence has no translation")
+      == failed_start("sentences.csv: line 2: the sentence has no translation")
   })
 }
 
@@ -108,7 +124,7 @@ test "the reports are written at the start, and follow each decision" with scena
     press(program, "as", "Saved for respectful speech: ʻO le maota.")
     expect file("lessons.txt").contains("New: tama\n\nRespectful speech")
     expect not file("words-needed.txt").contains("maota")
-    quit(program)
+    expect leave(program) == 0
     expect file("sentences.csv") == untouched
   })
 }
@@ -122,7 +138,7 @@ test "marks in the volunteers' two files reach the lessons, however they're type
     )
     program = open_course()
     press(program, "aaa", "No waiting sentence")
-    quit(program)
+    expect leave(program) == 0
     expect file("lessons.txt").lines()[3..] == [
       "ʻO le tama.", "    Boy.", "    New: tama", "", "ʻO le ʻava.", "    Kava.", "    New: ʻava",
     ]
@@ -130,17 +146,15 @@ test "marks in the volunteers' two files reach the lessons, however they're type
 }
 
 test "a decision on the screen survives a signal and a power cut" with scenarios {
-  signal: unix.SignalKind = each(:term, :kill)
   with_course([this_boy, boy, residence], () => {
     first = open_course()
     press(first, "a", "Accepted: ʻO le tama.")
-    first.signal(signal)
-    expect first.wait_for_exit(10s) is not none
+    _ = leave(first, each(:terminated, :killed))
     power_loss()
 
     second = open_course()
     expect shows(second, "ʻO le tama lenei.") and file("lessons.txt").contains("New: tama")
-    quit(second)
+    expect leave(second) == 0
   })
 }
 
@@ -157,7 +171,7 @@ test "whatever fails in a save, the course opens with every confirmed decision" 
 
     program.signal(:kill)
     power_loss()
-    quit(open_course())
+    expect leave(open_course()) == 0
     expect file("lessons.txt").contains("New: tama")
     if is_confirmed { expect file("lessons.txt").contains("New: maota") }
   })
@@ -171,19 +185,17 @@ test "a failed save is shown, and is tried again" with scenarios {
     set_disk_fault(:ok)
     expect becomes_true(5s, () => file("lessons.txt").contains("New: tama"))
     expect becomes_true(5s, () => not screen_of(program).contains("NOT SAVED"))
-    quit(program)
+    expect leave(program) == 0
   })
 }
 
 test "a failed save is tried once more, however the program is stopped" with scenarios {
-  signal: unix.SignalKind? = each(:term, :hup, none)
   with_course([this_boy, boy, residence], () => {
     program = open_course()
     set_disk_fault(:full)
     press(program, "a", "NOT SAVED")
     set_disk_fault(:ok)
-    if signal is some(kind) { program.signal(kind) } else { program.close_input() }
-    expect program.wait_for_exit(1s) is not none
+    _ = leave(program, each(:terminated, :hung_up, :input_closed))
     expect file("decisions.json").contains("ʻO le tama.")
   })
 }
@@ -192,18 +204,18 @@ test "decisions that can't be saved are printed at the end" with scenarios {
   with_course([this_boy, boy, residence], () => {
     program = open_course()
     set_disk_fault(:full)
-    program.type_text("aq")
-    expect program.wait_for_exit(5s) == 1
-    expect program.terminal_output().contains(`"samoan": "ʻO le tama."`)
+    program.type_text("a")
+    expect leave(program) == 1
+    expect printed_by(program).contains(saved_decisions([boy]))
   })
 }
 
 test "a second speaker is kept out until the first has finished" with scenarios {
   with_course([this_boy, boy, residence], () => {
     first = open_course()
-    expect run_command("course") == refusal("this course is already open somewhere else")
-    quit(first)
-    quit(open_course())
+    expect run_command("course") == failed_start("this course is already open somewhere else")
+    expect leave(first) == 0
+    expect leave(open_course()) == 0
   })
 }
 
@@ -219,7 +231,7 @@ test "a new course doesn't overwrite lessons that are already there" with scenar
   with_course([this_boy, boy, residence], () => {
     write_file("course/lessons.txt", "our first draft")
     expect run_command("course")
-      == refusal("there's no decisions.json, so move lessons.txt away to start anew")
+      == failed_start("there's no decisions.json, so move lessons.txt away to start anew")
     expect file("lessons.txt") == "our first draft"
   })
 }
@@ -228,7 +240,7 @@ test "respectful Samoan stays out of the lessons when its translation is correct
   with_course(["ʻO le maota.,The residnce."], () => {
     first = open_course()
     press(first, "s", "Saved for respectful speech")
-    quit(first)
+    expect leave(first) == 0
 
     write_sheet(["ʻO le maota.,The residence."])
     second = open_course()
@@ -237,7 +249,7 @@ test "respectful Samoan stays out of the lessons when its translation is correct
     press(second, "3", "The residence.")
     press(second, "a", "Not accepted. The same Samoan is saved for respectful speech.")
     press(second, "s", "Saved for respectful speech")
-    quit(second)
+    expect leave(second) == 0
     expect file("lessons.txt").starts_with("There are no lessons yet.")
     expect file("lessons.txt").contains("The residence.")
   })
@@ -272,7 +284,7 @@ test "saved decisions that teach respectful Samoan open with it taken out" with 
     expect screen_of(program).contains("Needed by   ʻO le maota lenei.")
     press(program, "\x1b[B", "Queue: 2 of 2")
     expect screen_of(program).contains("Needed by   ʻO le maota lenei.")
-    quit(program)
+    expect leave(program) == 0
     expect file("decisions.json") == saved_decisions([this_residence])
   })
 }
@@ -295,11 +307,9 @@ test "decisions that arrive while the course is open aren't overwritten" with sc
     expect written_files() == arrived
     expect shows(program, "NOT SAVED: decisions.json was changed elsewhere")
 
-    program.type_text("q")
-    expect program.wait_for_exit(5s) == 1
+    expect leave(program) == 1
     expect written_files() == arrived
-    printed = program.terminal_output().replace("\r\n", "\n")
-    expect printed.contains(saved_decisions([boy], rejected: [house]))
+    expect printed_by(program).contains(saved_decisions([boy], rejected: [house]))
   })
 }
 
@@ -312,7 +322,7 @@ test "decisions.json can be replaced by a copy of itself, or deleted" with scena
     press(program, "r", "Rejected: ʻO le fale.")
     expect not screen_of(program).contains("NOT SAVED")
     expect file("decisions.json") == saved_decisions([boy], rejected: [house])
-    quit(program)
+    expect leave(program) == 0
   })
 }
 
@@ -329,7 +339,7 @@ test "a save that failed partway isn't taken for someone else's" with scenarios 
     set_disk_fault(:ok)
     expect becomes_true(5s, () => not screen_of(program).contains("NOT SAVED"))
     expect file("decisions.json") == saved_decisions([boy], rejected: [house])
-    quit(program)
+    expect leave(program) == 0
   })
 }
 
@@ -389,7 +399,7 @@ test "a save replaces just what this run last read or wrote, or a missing file" 
     if at_the_end[0] is none { at_the_end[0] = own.last() }
     mine = saved_decisions(if is_boy_accepted { [boy] } else { [] })
     is_lost = is_unsaved or (events.has(:decide) and at_the_end[0] != mine)
-    expect leave(program, :quit_key) == if is_lost { 1 } else { 0 }
+    expect leave(program) == if is_lost { 1 } else { 0 }
     expect if is_lost { printed_by(program).contains(mine) } else { printed_by(program) == "" }
     expect written_files() == at_the_end
   })
@@ -405,16 +415,9 @@ fn sync_decisions(contents: Text?) {
 
 fn four_decisions() -> Text { saved_decisions([boy, house], [residence], [boat]) }
 
-// Returns what the program printed once it had given the screen back.
-fn printed_by(program: HostProcess) -> Text {
-  output = program.terminal_output()
-  after_screen = output.cut_text("\x1b[?1049l").1 else panic("it still has the screen")
-  after_screen.replace("\r\n", "\n")
-}
-
 test "quitting writes decisions.json again, if this run read or wrote it" with scenarios {
   with_course([boy, house, boat, residence], () => {
-    quit(open_course())
+    expect leave(open_course()) == 0
     expect read_file("course/decisions.json") is none
 
     deciding = open_course()
@@ -425,7 +428,7 @@ test "quitting writes decisions.json again, if this run read or wrote it" with s
 
     looking = open_course()
     remove_file("course/decisions.json")
-    quit(looking)
+    expect leave(looking) == 0
     expect read_file("course/decisions.json") == four_decisions()
   })
 }
@@ -436,28 +439,14 @@ test "decisions are printed if their missing file can't be written again" with s
     program = open_course()
     remove_file("course/decisions.json")
     set_disk_fault(:full)
-    program.type_text("q")
-    expect program.wait_for_exit(5s) == 1
+    expect leave(program) == 1
     expect printed_by(program).contains(four_decisions())
   })
 }
 
-type WayOut = quit_key | ctrl_c | terminated | hung_up | input_closed
-
-fn leave(program: HostProcess, way: WayOut) -> Int {
-  match way {
-    :quit_key => program.type_text("q")
-    :ctrl_c => program.type_text("\x03")
-    :terminated => program.signal(:term)
-    :hung_up => program.signal(:hup)
-    :input_closed => program.close_input()
-  }
-
-  program.wait_for_exit(10s) else panic("it didn't end")
-}
-
 test "however the program ends, a missing decisions.json is back as it was" with scenarios {
-  (way, has_decided) = (each(WayOut.all), each(false, true))
+  way = each(WayOut.all.filter(one => one is not :killed))
+  has_decided = each(false, true)
   with_course([boy, house], () => {
     // The program wouldn't write this blank line itself.
     write_file("course/decisions.json", saved_decisions([boy]) + "\n")
@@ -495,7 +484,7 @@ test "quitting is quiet after an exact copy arrives, or if nothing was decided" 
     write_file("course/decisions.json", four_decisions())
     write_file("course/lessons.txt", "their lessons")
     arrived = written_files()
-    quit(program)
+    expect leave(program) == 0
     expect printed_by(program) == "" and written_files() == arrived
   })
 }
@@ -531,7 +520,7 @@ test "questions, translations and saved decisions aren't refused as damaged" wit
   question = "'O ai? ‘O le tama.,Who?It's the boys' friend."
   with_course([question, "ʻO le ʻĀiga: ʻo le tamā.,The family: the father."], () => {
     write_file("course/decisions.json", saved_decisions(["ʻO le ʻ ava.,The kava."]))
-    quit(open_course())
+    expect leave(open_course()) == 0
     expect file("lessons.txt")
       == "Lesson 1\n========\n\nʻO le ʻ ava.\n    The kava.\n    New: ava\n"
   })
@@ -562,7 +551,7 @@ test "text that was read as Windows-1252 is refused, in the sheet and the editor
     press(program, "e{erase}ʻO le lÄ“.\r", "Not corrected: ")
     expect screen_of(program).contains("wrong encoding")
     cancel(program)
-    quit(program)
+    expect leave(program) == 0
     expect read_file("course/decisions.json") is none
   })
 }
@@ -585,7 +574,7 @@ test "a small ä, a translation and a saved decision aren't refused as garbled" 
 
     program = open_course()
     expect shows(program, "New word    tamä")
-    quit(program)
+    expect leave(program) == 0
   })
 }
 
@@ -600,18 +589,18 @@ test "a corrected translation keeps its place, and its row is listed until it's 
     press(first, "2{down}{retranslate("The house.")}", "Corrected: ʻO le fale.")
     expect file("lessons.txt") == corrected and not screen_of(first).contains("flag")
     expect lines_to_fix() == [3]
-    quit(first)
+    expect leave(first) == 0
 
     second = open_course()
     press(second, "3", "No sentence is waiting.")
     expect not screen_of(second).contains("not in the sheet")
-    quit(second)
+    expect leave(second) == 0
     expect file("sentences.csv") == untouched and lines_to_fix() == [3]
     expect file("rows-to-fix.txt")
       .contains("The hose.\nand should say\n    ʻO le fale.\n    The house.")
 
     write_sheet([boy, house, this_house])
-    quit(open_course())
+    expect leave(open_course()) == 0
     expect file("lessons.txt") == corrected and lines_to_fix().is_empty()
   })
 }
@@ -625,7 +614,7 @@ test "undoing a correction leaves the files as they were" with scenarios {
     expect file("lessons.txt").contains("New: tamā") and lines_to_fix() == [2]
     press(program, "u", "Undone")
     expect written_files() == before and lines_to_fix().is_empty()
-    quit(program)
+    expect leave(program) == 0
   })
 }
 
@@ -634,7 +623,7 @@ test "a sentence whose row was fixed is marked, until the same correction joins 
   with_course([hose, this_house], () => {
     first = open_course()
     press(first, "aa", "Accepted: ʻO le fale lenei.")
-    quit(first)
+    expect leave(first) == 0
 
     write_sheet([house, this_house])
     second = open_course()
@@ -650,7 +639,7 @@ test "a sentence whose row was fixed is marked, until the same correction joins 
     press(second, "u", "│ The house.")
     press(second, "2", "The hose.  not in the sheet")
     expect written_files() == before
-    quit(second)
+    expect leave(second) == 0
   })
 }
 
@@ -662,7 +651,7 @@ test "a waiting sentence can join a rejected one, but an accepted one can't" wit
     press(program, "3{retranslate("The house.")}", "No sentence is waiting.")
     press(program, "5", "Rejected: 1 of 1")
     expect lines_to_fix() == [4]
-    quit(program)
+    expect leave(program) == 0
   })
 }
 
@@ -671,7 +660,7 @@ test "deleting a correction from decisions.json separates the two sentences, as 
   with_course([child, "ʻO le tamaitiiti.,The child."], () => {
     first = open_course()
     press(first, "ae{erase}ʻO le tama.\r", "Two sentences became one")
-    quit(first)
+    expect leave(first) == 0
 
     saved = file("decisions.json")
     write_file("course/decisions.json", saved.cut_text(`"corrections"`).0 + `"corrections": []}`)
@@ -679,7 +668,7 @@ test "deleting a correction from decisions.json separates the two sentences, as 
     press(second, "3", "1 new         ʻO le tamaitiiti.")
     press(second, "2", "Lesson 1      ʻO le tama.")
     expect lines_to_fix().is_empty()
-    quit(second)
+    expect leave(second) == 0
   })
 }
 
@@ -687,7 +676,7 @@ test "a row with any earlier text is read as the latest" with scenarios {
   with_course(["ʻO le fale.,one", boy], () => {
     first = open_course()
     press(first, retranslate("two") + retranslate("three"), "three")
-    quit(first)
+    expect leave(first) == 0
 
     write_sheet(["ʻO le fale.,one", boy, "ʻO le fale.,two"])
     second = open_course()
@@ -698,7 +687,7 @@ test "a row with any earlier text is read as the latest" with scenarios {
     cancel(second)
     press(second, "1{retranslate("one")}", "Corrected")
     expect lines_to_fix() == [4]
-    quit(second)
+    expect leave(second) == 0
   })
 }
 
@@ -711,19 +700,15 @@ test "a correction that can't be saved is printed, and the print opens with it" 
     arrived = written_files()
     press(first, "4e{erase}ʻO le maota.\r1", "No waiting sentence")
     expect shows(first, "NOT SAVED")
-    first.type_text("q")
-    expect first.wait_for_exit(5s) == 1 and written_files() == arrived
+    expect leave(first) == 1 and written_files() == arrived
 
-    output = first.terminal_output()
-    start = output.find_bytes("\{") else panic("nothing was printed")
-    end = output.find_last('}') else panic("the print has no end")
-    write_file("course/decisions.json", output[start..=end])
+    write_file("course/decisions.json", printed_by(first).cut_text("one-new-word: ").0)
     second = open_course()
     expect shows(second, "No waiting sentence")
     press(second, "4", "│ ʻO le maota.")
     expect screen_of(second).contains("Respectful: 1 of 1")
       and screen_of(second).contains("│ The residence.")
-    quit(second)
+    expect leave(second) == 0
   })
 }
 
@@ -743,7 +728,7 @@ test "whatever fails in saving a correction, the course opens with all of it or 
     power_loss()
     reopened = open_course()
     press(reopened, "3", "No sentence is waiting.")
-    quit(reopened)
+    expect leave(reopened) == 0
     is_corrected = file("lessons.txt").contains("The house.")
     expect is_corrected or not is_confirmed
     expect file("lessons.txt").contains("The hose.") != is_corrected
@@ -790,7 +775,7 @@ test "a lesson and a card list the other translations, whether or not they're ac
     expect file("lessons.txt") == "{taught}\n{practice}"
     press(program, "2{down}", "Lessons: 2 of 2")
     expect also_on_card(program) == "The child. / The son."
-    quit(program)
+    expect leave(program) == 0
   })
 }
 
@@ -800,7 +785,7 @@ test "a translation is listed once, however its Samoan's marks were typed" with 
     press(program, "a", "Accepted")
     expect file("lessons.txt")
       == first_lesson([["ʻO le vaʻa.", "The boat.", "Also: The canoe.", "New: vaʻa"]])
-    quit(program)
+    expect leave(program) == 0
   })
 }
 
@@ -816,7 +801,7 @@ test "other capitals, punctuation or marks give no other translation" with scena
     press(program, "1a2", "Lessons: 1 of 1")
     expect also_on_card(program) is none
     expect file("lessons.txt") == first_lesson([["ʻO le tama.", "The boy.", "New: tama"]])
-    quit(program)
+    expect leave(program) == 0
   })
 }
 
@@ -824,18 +809,18 @@ test "another translation comes and goes with its row, at the next start" with s
   with_course([house], () => {
     first = open_course()
     press(first, "a", "Accepted")
-    quit(first)
+    expect leave(first) == 0
     before = written_files()
 
     write_sheet([house, "ʻO le fale.,The building."])
     second = open_course()
     expect file("lessons.txt")
       == first_lesson([["ʻO le fale.", "The house.", "Also: The building.", "New: fale"]])
-    quit(second)
+    expect leave(second) == 0
     expect file("decisions.json") == before[0]
 
     write_sheet([house])
-    quit(open_course())
+    expect leave(open_course()) == 0
     expect written_files() == before
   })
 }
@@ -855,7 +840,7 @@ test "the unit on respectful speech lists no other translation" with scenarios {
           New: maota
 
       """
-    quit(program)
+    expect leave(program) == 0
   })
 }
 
@@ -876,7 +861,7 @@ test "a translation that's rejected or corrected leaves the lesson, until that's
     expect file("lessons.txt") == before.replace("    Also: The chlid.\n", in_its_place)
     press(program, "u", "Undone")
     expect file("lessons.txt") == before
-    quit(program)
+    expect leave(program) == 0
   })
 }
 
@@ -893,7 +878,7 @@ test "a translation that a start adds to the lessons is counted and marked, in t
     first = open_course()
     press(first, "a", "Accepted: ʻO le tama.")
     expect not screen_of(first).contains("new Also")
-    quit(first)
+    expect leave(first) == 0
     saved = file("decisions.json")
 
     write_sheet([boy, child, house, father, "ʻO le fale.,The building."])
@@ -908,12 +893,12 @@ test "a translation that a start adds to the lessons is counted and marked, in t
     press(second, "u", "1 new Also went")
     expect marked_rows(second) == ["practice ʻO le tama. The father."]
     expect file("lessons.txt").contains("Also: The father.")
-    quit(second)
+    expect leave(second) == 0
 
     third = open_course()
     press(third, "3", "Waiting: 1 of 4")
     expect not screen_of(third).contains("new Also")
-    quit(third)
+    expect leave(third) == 0
 
     remove_file("course/lessons.txt")
     fourth = open_course()
@@ -921,7 +906,7 @@ test "a translation that a start adds to the lessons is counted and marked, in t
     expect screen_of(fourth).contains("2 new Alsos went")
     expect marked_rows(fourth)
       == ["practice ʻO le tama. The child.", "practice ʻO le tama. The father."]
-    quit(fourth)
+    expect leave(fourth) == 0
   })
 }
 
@@ -929,7 +914,7 @@ test "a rejected translation whose Samoan was mended in the sheet is a new Also"
   with_course([father, "ʻO le tama.,The mother."], () => {
     first = open_course()
     press(first, "a3r2e{left}=\r", "Corrected: ʻO le tamā.")
-    quit(first)
+    expect leave(first) == 0
 
     write_sheet(["ʻO le tamā.,The father.", "ʻO le tamā.,The mother."])
     second = open_course()
@@ -937,7 +922,7 @@ test "a rejected translation whose Samoan was mended in the sheet is a new Also"
     expect screen_of(second).contains("1 new Also went")
     expect screen_of(second).contains("1 sentence is not in the sheet.")
     expect marked_rows(second) == ["practice ʻO le tamā. The mother."]
-    quit(second)
+    expect leave(second) == 0
   })
 }
 
@@ -980,7 +965,7 @@ test "each start tells of exactly the waiting translations that it adds to the l
       untagged = marked_rows(program).map(row => Text(row.cut(' ').1 else panic("it has no tag")))
       expect untagged.sorted() == added.map(row => row.replace(",", " ")).sorted()
       expect screen_of(program).contains("\n {added.size} new Also") == (added.size > 0)
-      quit(program)
+      expect leave(program) == 0
     }
   })
 }
@@ -1002,7 +987,7 @@ test "a lessons.txt that can't be read shows nothing, but other line endings cha
     with scenarios {
   with_course([boy, father], () => {
     write_file("course/decisions.json", saved_decisions([boy]))
-    quit(open_course())
+    expect leave(open_course()) == 0
     is_unreadable = each(false, true)
     var lessons = file("lessons.txt").replace("\n", "\r\n").into_bytes()
     if is_unreadable { lessons.push(0xff) }
@@ -1010,7 +995,7 @@ test "a lessons.txt that can't be read shows nothing, but other line endings cha
     program = open_course()
     press(program, "3", "Waiting: 1 of 1")
     expect screen_of(program).contains("1 new Also went") == is_unreadable
-    quit(program)
+    expect leave(program) == 0
   })
 }
 
@@ -1027,6 +1012,6 @@ test "a new Also is marked only while it waits unchanged" with scenarios {
 
     press(program, "2x3", "Waiting: 1 of 2")
     expect marked_rows(program) == ["1 new ʻO le tama. The father."]
-    quit(program)
+    expect leave(program) == 0
   })
 }
