@@ -9,53 +9,83 @@ import server/scenarios {
 import ./keyboard { down, erase, escape, left, retranslate }
 
 // Rows for the sheet.
-const boy = "ʻO le tama.,The boy."
-const child = "ʻO le tama.,The child."
-const son = "ʻO le tama.,The son."
-const father = "ʻO le tama.,The father."  // It lacks its length mark.
-const this_boy = "ʻO le tama lenei.,This is the boy."
-const house = "ʻO le fale.,The house."
-const hose = "ʻO le fale.,The hose."
-const this_house = "ʻO le fale lenei.,This is the house."
-const boat = "ʻO le vaʻa.,The boat."
-const residence = "ʻO le maota.,The residence."
+pub const boy = "ʻO le tama.,The boy."
+pub const child = "ʻO le tama.,The child."
+pub const son = "ʻO le tama.,The son."
+pub const father = "ʻO le tama.,The father."  // It lacks its length mark.
+pub const this_boy = "ʻO le tama lenei.,This is the boy."
+pub const house = "ʻO le fale.,The house."
+pub const hose = "ʻO le fale.,The hose."
+pub const this_house = "ʻO le fale lenei.,This is the house."
+pub const boat = "ʻO le vaʻa.,The boat."
+pub const residence = "ʻO le maota.,The residence."
 
 // Runs the scene with a course that has these rows, and whose learners start with "ʻo le".
-fn with_course(rows: [Str], scene: fn()) {
+pub fn with_course(rows: [Str], scene: fn()) {
   sheet = sheet_text(rows)
   files = [("course/sentences.csv", sheet.bytes), ("course/starting-words.txt", "ʻo le".bytes)]
   scenarios.run(main, autostart: false, files: files, scene)
 }
 
-fn write_sheet(rows: [Str]) { write_file("course/sentences.csv", sheet_text(rows)) }
+pub fn write_sheet(rows: [Str]) { write_file("course/sentences.csv", sheet_text(rows)) }
 
 fn sheet_text(rows: [Str]) -> Text { "samoan,translation\n{rows.join("\n")}\n" }
 
-fn screen_of(program: HostProcess) -> Text {
-  var pane = tui.Pane.new(80, 24, 0)
-  _ = pane.push(program.terminal_output().bytes)
-  pane.frame(0).text()
+pub fn file(name: Str) -> Text { read_file("course/{name}") else panic("there's no {name}") }
+
+pub fn written_files() -> List<Text?> {
+  ["decisions.json", "lessons.txt", "words-needed.txt", "rows-to-fix.txt"].map(
+    name => read_file("course/{name}")
+  )
 }
 
-fn shows(program: HostProcess, text: Str) -> Bool {
-  becomes_true(5s, () => screen_of(program).contains(text))
+// The text of a decisions.json with these sentences, each written as a row of the sheet.
+pub fn saved_decisions(accepted: [Str], respectful: [Str] = [], rejected: [Str] = []) -> Text {
+  lists = [("accepted", accepted), ("respectful", respectful), ("rejected", rejected)]
+  fields = lists.map(((name, rows)) => "\"{name}\":[{rows.map(row => saved_row(row)).join(",")}]")
+  "{json.pretty("\{{fields.join(",")}}")}\n"
 }
 
-fn open_course() -> HostProcess {
+fn saved_row(row: Str) -> Text {
+  (samoan, translation) = row.cut(',')
+  "\{\"samoan\":\"{samoan}\",\"translation\":\"{translation else ""}\"}"
+}
+
+// The text of a lessons.txt with one lesson, whose entries have these lines.
+pub fn first_lesson(entries: [List<Text>]) -> Text {
+  "Lesson 1\n========\n\n{entries.map(lines => lines.join("\n    ")).join("\n\n")}\n"
+}
+
+pub fn open_course() -> HostProcess {
   program = start_command("course", has_terminal: true)
   expect shows(program, "One New Word Each")
   program
 }
 
-fn press(program: HostProcess, keys: Str, expected: Str) {
+pub fn screen_of(program: HostProcess) -> Text {
+  var pane = tui.Pane.new(80, 24, 0)
+  _ = pane.push(program.terminal_output().bytes)
+  pane.frame(0).text()
+}
+
+pub fn shows(program: HostProcess, text: Str) -> Bool {
+  becomes_true(5s, () => screen_of(program).contains(text))
+}
+
+pub fn press(program: HostProcess, keys: Str, expected: Str) {
   program.type_text(keys)
   expect shows(program, expected)
 }
 
-type WayOut = quit_key | ctrl_c | terminated | hung_up | input_closed | killed
+pub fn cancel(program: HostProcess) {
+  program.type_text(escape)
+  expect becomes_true(5s, () => not screen_of(program).contains("Esc cancel"))
+}
+
+pub type WayOut = quit_key | ctrl_c | terminated | hung_up | input_closed | killed
 
 // Returns the exit code. The wait is too short for a failed save to be retried on its timer.
-fn leave(program: HostProcess, way: WayOut = :quit_key) -> Int {
+pub fn leave(program: HostProcess, way: WayOut = :quit_key) -> Int {
   match way {
     :quit_key => program.type_text("q")
     :ctrl_c => program.type_text("\x03")
@@ -69,7 +99,7 @@ fn leave(program: HostProcess, way: WayOut = :quit_key) -> Int {
 }
 
 // Returns what the program printed once it had given the screen back.
-fn printed_by(program: HostProcess) -> Text {
+pub fn printed_by(program: HostProcess) -> Text {
   output = program.terminal_output()
   after_screen = output.cut_text("\x1b[?1049l").1 else panic("it still has the screen")
   after_screen.replace("\r\n", "\n")
@@ -112,8 +142,6 @@ test "it says what keeps it from starting" with scenarios {
       == failed_start("sentences.csv: line 2: the sentence has no translation")
   })
 }
-
-fn file(name: Str) -> Text { read_file("course/{name}") else panic("there's no {name}") }
 
 test "the reports are written at the start, and follow each decision" with scenarios {
   with_course([this_boy, boy, residence], () => {
@@ -255,18 +283,6 @@ test "respectful Samoan stays out of the lessons when its translation is correct
   })
 }
 
-// The text of a decisions.json with these sentences, each written as a row of the sheet.
-fn saved_decisions(accepted: [Str], respectful: [Str] = [], rejected: [Str] = []) -> Text {
-  lists = [("accepted", accepted), ("respectful", respectful), ("rejected", rejected)]
-  fields = lists.map(((name, rows)) => "\"{name}\":[{rows.map(row => saved_row(row)).join(",")}]")
-  "{json.pretty("\{{fields.join(",")}}")}\n"
-}
-
-fn saved_row(row: Str) -> Text {
-  (samoan, translation) = row.cut(',')
-  "\{\"samoan\":\"{samoan}\",\"translation\":\"{translation else ""}\"}"
-}
-
 test "saved decisions that teach respectful Samoan open with it taken out" with scenarios {
   chiefs_house = "ʻo le MAOTA!,The chief's house!"
   this_residence = "ʻO le maota lenei.,This is the residence."
@@ -287,12 +303,6 @@ test "saved decisions that teach respectful Samoan open with it taken out" with 
     expect leave(program) == 0
     expect file("decisions.json") == saved_decisions([this_residence])
   })
-}
-
-fn written_files() -> List<Text?> {
-  ["decisions.json", "lessons.txt", "words-needed.txt", "rows-to-fix.txt"].map(
-    name => read_file("course/{name}")
-  )
 }
 
 test "decisions that arrive while the course is open aren't overwritten" with scenarios {
@@ -526,11 +536,6 @@ test "questions, translations and saved decisions aren't refused as damaged" wit
   })
 }
 
-fn cancel(program: HostProcess) {
-  program.type_text(escape)
-  expect becomes_true(5s, () => not screen_of(program).contains("Esc cancel"))
-}
-
 fn lines_to_fix() -> List<Int> {
   report = file("rows-to-fix.txt")
   lines = report.lines().filter_map(line => (try line.strip_prefix("Line ")).cut(' ').0.to_int())
@@ -734,11 +739,6 @@ test "whatever fails in saving a correction, the course opens with all of it or 
     expect file("lessons.txt").contains("The hose.") != is_corrected
     expect lines_to_fix().has(2) == is_corrected
   })
-}
-
-// The text of a lessons.txt with one lesson, whose entries have these lines.
-fn first_lesson(entries: [List<Text>]) -> Text {
-  "Lesson 1\n========\n\n{entries.map(lines => lines.join("\n    ")).join("\n\n")}\n"
 }
 
 // Returns what follows the label on the card's Also line.
