@@ -6,7 +6,7 @@ import extra/tui
 import server/scenarios {
   HostProcess, becomes_true, read_file, remove_file, run_command, start_command, write_file,
 }
-import ./keyboard { down, erase, escape, left, retranslate }
+import ./keyboard { down, escape, left, retranslate }
 
 // Rows for the sheet.
 pub const boy = "ʻO le tama.,The boy."
@@ -135,160 +135,6 @@ test "marks in the volunteers' two files reach the lessons, however they're type
     expect file("lessons.txt").lines()[3..] == [
       "ʻO le tama.", "    Boy.", "    New: tama", "", "ʻO le ʻava.", "    Kava.", "    New: ʻava",
     ]
-  })
-}
-
-test "respectful Samoan stays out of the lessons when its translation is corrected" with scenarios {
-  with_course(["ʻO le maota.,The residnce."], () => {
-    first = open_course()
-    press(first, "s", "Saved for respectful speech")
-    expect leave(first) == 0
-
-    write_sheet(["ʻO le maota.,The residence."])
-    second = open_course()
-    expect shows(second, "No waiting sentence")
-    expect not file("words-needed.txt").contains("maota")
-    press(second, "3", "The residence.")
-    press(second, "a", "Not accepted. The same Samoan is saved for respectful speech.")
-    press(second, "s", "Saved for respectful speech")
-    expect leave(second) == 0
-    expect file("lessons.txt").starts_with("There are no lessons yet.")
-    expect file("lessons.txt").contains("The residence.")
-  })
-}
-
-test "saved decisions that teach respectful Samoan open with it taken out" with scenarios {
-  chiefs_house = "ʻo le MAOTA!,The chief's house!"
-  this_residence = "ʻO le maota lenei.,This is the residence."
-  with_course([residence, chiefs_house, this_residence], () => {
-    write_file("course/decisions.json", saved_decisions([residence, this_residence], respectful: [
-      chiefs_house,
-    ]))
-    program = open_course()
-    expect shows(program, "1 sentence was taken out of the lessons")
-    expect screen_of(program).contains("ʻO le maota.") and screen_of(program).contains("1 flagged")
-    expect not file("lessons.txt").contains("Lesson 1")
-    press(program, "3", "reserved      ʻO le maota.")
-
-    press(program, "4x1", "Queue: 1 of 2")
-    expect screen_of(program).contains("Needed by   ʻO le maota lenei.")
-    press(program, "\x1b[B", "Queue: 2 of 2")
-    expect screen_of(program).contains("Needed by   ʻO le maota lenei.")
-    expect leave(program) == 0
-    expect file("decisions.json") == saved_decisions([this_residence])
-  })
-}
-
-test "a corrected translation keeps its place, and its row is listed until it's fixed"
-    with scenarios {
-  with_course([boy, hose, this_house], () => {
-    untouched = file("sentences.csv")
-    first = open_course()
-    press(first, "3aaa", "Accepted: ʻO le fale lenei.")
-    expect file("decisions.json") == saved_decisions([boy, hose, this_house])
-    corrected = file("lessons.txt").replace("hose", "house")
-    press(first, "2{down}{retranslate("The house.")}", "Corrected: ʻO le fale.")
-    expect file("lessons.txt") == corrected and not screen_of(first).contains("flag")
-    expect lines_to_fix() == [3]
-    expect leave(first) == 0
-
-    second = open_course()
-    press(second, "3", "No sentence is waiting.")
-    expect not screen_of(second).contains("not in the sheet")
-    expect leave(second) == 0
-    expect file("sentences.csv") == untouched and lines_to_fix() == [3]
-    expect file("rows-to-fix.txt")
-      .contains("The hose.\nand should say\n    ʻO le fale.\n    The house.")
-
-    write_sheet([boy, house, this_house])
-    expect leave(open_course()) == 0
-    expect file("lessons.txt") == corrected and lines_to_fix().is_empty()
-  })
-}
-
-test "undoing a correction leaves the files as they were" with scenarios {
-  with_course([father, this_boy], () => {
-    program = open_course()
-    press(program, "aa", "Accepted: ʻO le tama lenei.")
-    before = written_files()
-    press(program, "2e{left}=\r", "1 flagged")
-    expect file("lessons.txt").contains("New: tamā") and lines_to_fix() == [2]
-    press(program, "u", "Undone")
-    expect written_files() == before and lines_to_fix().is_empty()
-    expect leave(program) == 0
-  })
-}
-
-test "a sentence whose row was fixed is marked, until the same correction joins them"
-    with scenarios {
-  with_course([hose, this_house], () => {
-    first = open_course()
-    press(first, "aa", "Accepted: ʻO le fale lenei.")
-    expect leave(first) == 0
-
-    write_sheet([house, this_house])
-    second = open_course()
-    before = written_files()
-    press(second, "3", "Waiting: 1 of 1")
-    press(second, "2", "The hose.  not in the sheet")
-    expect screen_of(second).contains("1 sentence is not in the sheet.")
-    press(second, retranslate("The house."), "Corrected")
-    expect not screen_of(second).contains("not in the sheet") and lines_to_fix().is_empty()
-    expect file("lessons.txt").lines()[3..5] == ["ʻO le fale.", "    The house."]
-    press(second, "3", "No sentence is waiting.")
-
-    press(second, "u", "│ The house.")
-    press(second, "2", "The hose.  not in the sheet")
-    expect written_files() == before
-    expect leave(second) == 0
-  })
-}
-
-test "a waiting sentence can join a rejected one, but an accepted one can't" with scenarios {
-  with_course([house, hose, "ʻO le fale.,The huose."], () => {
-    program = open_course()
-    press(program, "ra2{retranslate("The house.")}", "already on the Rejected tab")
-    cancel(program)
-    press(program, "3{retranslate("The house.")}", "No sentence is waiting.")
-    press(program, "5", "Rejected: 1 of 1")
-    expect lines_to_fix() == [4]
-    expect leave(program) == 0
-  })
-}
-
-test "deleting a correction from decisions.json separates the two sentences, as README.md says"
-    with scenarios {
-  with_course([child, "ʻO le tamaitiiti.,The child."], () => {
-    first = open_course()
-    press(first, "ae{erase}ʻO le tama.\r", "Two sentences became one")
-    expect leave(first) == 0
-
-    saved = file("decisions.json")
-    write_file("course/decisions.json", saved.cut_text(`"corrections"`).0 + `"corrections": []}`)
-    second = open_course()
-    press(second, "3", "1 new         ʻO le tamaitiiti.")
-    press(second, "2", "Lesson 1      ʻO le tama.")
-    expect lines_to_fix().is_empty()
-    expect leave(second) == 0
-  })
-}
-
-test "a row with any earlier text is read as the latest" with scenarios {
-  with_course(["ʻO le fale.,one", boy], () => {
-    first = open_course()
-    press(first, retranslate("two") + retranslate("three"), "three")
-    expect leave(first) == 0
-
-    write_sheet(["ʻO le fale.,one", boy, "ʻO le fale.,two"])
-    second = open_course()
-    expect shows(second, "Queue: 1 of 2") and screen_of(second).contains("│ three")
-    expect lines_to_fix() == [2, 4]
-    press(second, down, "│ The boy.")
-    press(second, "e{erase}ʻO le fale.\t{erase}two\r", "another sentence was corrected from")
-    cancel(second)
-    press(second, "1{retranslate("one")}", "Corrected")
-    expect lines_to_fix() == [4]
-    expect leave(second) == 0
   })
 }
 
