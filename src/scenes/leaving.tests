@@ -2,8 +2,8 @@
 import server/scenarios { power_loss, read_file, remove_file, set_disk_fault, write_file }
 import /src/keyboard { erase }
 import /src/main {
-  WayOut, boat, boy, file, house, leave, open_course, press, printed_by, residence, saved_decisions,
-  screen_of, shows, this_boy, with_course, written_files,
+  WayOut, boat, boy, file, first_lesson, house, leave, open_course, press, printed_by, residence,
+  saved_decisions, screen_of, shows, this_boy, with_course, written_files,
 }
 
 fn four_decisions() -> Text { saved_decisions([boy, house], [residence], [boat]) }
@@ -82,6 +82,22 @@ test "quitting writes decisions.json again, if this run read or wrote it" with s
   })
 }
 
+test "quitting puts back a missing decisions.json, but leaves the reports to the next start"
+    with scenarios {
+  with_course([boy], () => {
+    program = open_course()
+    press(program, "a", "Accepted: ʻO le tama.")
+    saved = file("decisions.json")
+    remove_file("course/decisions.json")
+    remove_file("course/lessons.txt")
+    expect leave(program) == 0 and printed_by(program) == ""
+    expect file("decisions.json") == saved and read_file("course/lessons.txt") is none
+
+    expect leave(open_course()) == 0
+    expect file("lessons.txt") == first_lesson([["ʻO le tama.", "The boy.", "New: tama"]])
+  })
+}
+
 test "however the program ends, a missing decisions.json is back as it was" with scenarios {
   way = each(WayOut.all.filter(one => one is not :killed))
   has_decided = each(false, true)
@@ -121,6 +137,19 @@ test "quitting prints the decisions if an older file came after the last of them
     expect leave(program, each(:quit_key, :ctrl_c)) == 1 and written_files() == arrived
     expect printed_by(program).contains(four_decisions())
     expect printed_by(program).contains("decisions.json was changed elsewhere")
+  })
+}
+
+test "quitting prints the decisions if a folder has taken their file's place" with scenarios {
+  with_course([boy], () => {
+    program = open_course()
+    press(program, "a", "Accepted: ʻO le tama.")
+    remove_file("course/decisions.json")
+    write_file("course/decisions.json/in the way", "")
+    write_file("course/lessons.txt", "their lessons")
+    before = written_files()
+    expect leave(program) == 1 and printed_by(program).contains(saved_decisions([boy]))
+    expect written_files() == before and file("decisions.json/in the way") == ""
   })
 }
 

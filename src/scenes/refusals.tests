@@ -46,6 +46,16 @@ test "damaged decisions are left alone" with scenarios {
   })
 }
 
+test "decisions that list a sentence twice are refused, however its marks were typed"
+    with scenarios {
+  with_course([boy], () => {
+    write_file("course/decisions.json", saved_decisions([boy], rejected: ["'O le tama.,The boy."]))
+    before = written_files()
+    expect run_command("course") == failed_start(`decisions.json: "ʻO le tama." is listed twice`)
+    expect written_files() == before
+  })
+}
+
 test "a new course doesn't overwrite lessons that are already there" with scenarios {
   with_course([this_boy, boy, residence], () => {
     write_file("course/lessons.txt", "our first draft")
@@ -64,6 +74,22 @@ test "every line with a damaged mark is named, and nothing is written" with scen
     expect refused_lines() == in_sheet + ["starting-words.txt: line 1"]
     write_sheet([boy])
     expect refused_lines() == ["starting-words.txt: line 1"]
+  })
+}
+
+test "a damaged row is refused, even as the earlier text of a corrected sentence" with scenarios {
+  damaged = "ʻO le va?a.,The boat."
+  with_course([boy], () => {
+    write_file("course/decisions.json", saved_decisions([damaged]))
+    program = open_course()
+    press(program, "2e{erase}ʻO le vaʻa.\r", "Corrected: ʻO le vaʻa.")
+    expect leave(program) == 0
+
+    write_sheet([boy, damaged])
+    before = written_files()
+    outcome = run_command("course")
+    expect outcome.stderr.starts_with("one-new-word: sentences.csv: line 3: in “va?a.”, type the")
+    expect outcome.exit_code == 1 and written_files() == before
   })
 }
 
