@@ -2,18 +2,9 @@
 import random
 import ./keyboard { down, erase, escape, left, pasted }
 import ./listing { Tab }
-import ./samples { app_of, course_of, random_course, said, vocabulary }
+import ./samples { course_of, random_course, said, vocabulary }
 import ./sentence { Sentence }
-import ./view
-
-// The session lasts from key to key, as it holds the focus.
-type Speaker { app: App, session: ui.Session = ui.Session.new((80, 24)) }
-
-fn Speaker.press(edit self, keys: Str) -> Text {
-  @session.send_keys(keys)
-  edit app = @app
-  @session.render((edit provider) => with ui.View = edit provider { view.show(edit app) }).text()
-}
+import ./speaker { Speaker }
 
 fn Speaker.typed(self) -> (Text, Text) {
   draft = @app.draft else panic("the editor is closed")
@@ -31,7 +22,7 @@ fn speaker_of(accepted: [Sentence], waiting: [Sentence] = []) -> Speaker {
     course.accept(sentence, place) catch _ { panic("it can't be taught") }
   }
 
-  var speaker = Speaker { app: app_of(course) }
+  var speaker = Speaker(course)
   _ = speaker.press("2")
   speaker
 }
@@ -103,7 +94,7 @@ test "Enter on unchanged text just closes the editor, on every tab" {
   var course = course_of(["le tama"], ["le fale", "le maota", "le fael"])
   course.set_status(said("le maota"), :set_aside(:respectful))
   course.set_status(said("le fael"), :set_aside(:rejected))
-  var speaker = Speaker { app: app_of(course) }
+  var speaker = Speaker(course)
   (key, samoan) = each(
     ("1", "le fale"),
     ("2", "le tama"),
@@ -205,7 +196,7 @@ test "the speaker is told, before and after, exactly when Enter leaves a sentenc
   sentences = start.sentences.keys()
   var rng = random.new(seed)
   for tab in Tab.all {
-    var speaker = Speaker { app: app_of(start) }
+    var speaker = Speaker(start)
     _ = speaker.press("{tab.key}{down.repeat(rng.below(3))}e")
     edit draft = speaker.app.draft else continue
     other = sentences[rng.below(sentences.size)]
