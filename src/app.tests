@@ -3,14 +3,15 @@ import unicode
 import ./course { Pile }
 import ./decisions
 import ./report
-import ./samples { app_of, course_of, said, sheet_of, vocabulary }
+import ./samples { app_of, course_of, said, select_on_any_tab, sheet_of, vocabulary }
 
 fn is_unchanged(app: App, before: App) -> Bool {
   (app.course, app.history, app.revision, app.notice)
     == (before.course, before.history, before.revision, before.notice)
 }
 
-fn refusal(edit app: App, sentence: Sentence, samoan: Str, translation: Str) -> Text {
+// Returns why the correction was refused, or "none" if it was made.
+fn try_correcting(edit app: App, sentence: Sentence, samoan: Str, translation: Str) -> Text {
   before = copy app
   app.correct(sentence, samoan, translation) catch refused {
     expect is_unchanged(app, before)
@@ -23,11 +24,11 @@ fn refusal(edit app: App, sentence: Sentence, samoan: Str, translation: Str) -> 
 test "a correction is tidied and checked like a row, and a refusal says why" {
   var app = app_of(course_of(["le tama"], []))
   boy = said("le tama")
-  expect refusal(edit app, boy, "le va?a", "boat").contains("the ? replaced")
-  expect refusal(edit app, boy, "le ʻ ava", "kava").contains("directly before a vowel")
-  expect refusal(edit app, boy, "le �ava", "kava").contains("the � replaced")
-  expect refusal(edit app, boy, "12", "twelve") == "the sentence has no words"
-  expect refusal(edit app, boy, "le tama", " ") == "the sentence has no translation"
+  expect try_correcting(edit app, boy, "le va?a", "boat").contains("the ? replaced")
+  expect try_correcting(edit app, boy, "le ʻ ava", "kava").contains("directly before a vowel")
+  expect try_correcting(edit app, boy, "le �ava", "kava").contains("the � replaced")
+  expect try_correcting(edit app, boy, "12", "twelve") == "the sentence has no words"
+  expect try_correcting(edit app, boy, "le tama", " ") == "the sentence has no translation"
 
   app.correct(boy, " le\nva'a ", "the  boat")
   expect app.course.order.sentences().map(one => "{one.samoan}={one.translation}")
@@ -51,7 +52,8 @@ test "a refusal names the tab of the other decided sentence" {
   var course = course_of(["le fael"], ["le fale"])
   course.set_status(said("le fale"), status)
   var app = app_of(course)
-  expect refusal(edit app, said("le fael"), "le fale", "(le fale)").contains("the {title} tab")
+  expect try_correcting(edit app, said("le fael"), "le fale", "(le fale)")
+    .contains("the {title} tab")
 }
 
 test "a corrected sentence stays selected, wherever it now ranks" {
@@ -71,12 +73,6 @@ fn random_text(edit rng: random.Rng, translation_count: Size = 2) -> Sentence {
   Sentence.new(samoan, translation) catch _ { panic("a sample is incomplete") }
 }
 
-fn select_at_random(edit app: App, edit rng: random.Rng) -> Sentence? {
-  app.open(Tab.all[rng.below(Tab.all.size)])
-  app.selected = rng.below(max(app.rows.size, 1))
-  app.selected_sentence()
-}
-
 fn move_at_random(edit app: App, edit rng: random.Rng) {
   match rng.below(7) {
     0 => app.reject()
@@ -87,7 +83,8 @@ fn move_at_random(edit app: App, edit rng: random.Rng) {
 }
 
 fn decide_at_random(edit app: App, edit rng: random.Rng) {
-  sentence = select_at_random(edit app, edit rng) else return
+  select_on_any_tab(edit app, edit rng)
+  sentence = app.selected_sentence() else return
   if rng.below(10) < 7 { return move_at_random(edit app, edit rng) }
   text = random_text(edit rng)
   app.correct(sentence, text.samoan, text.translation) catch _ {}
@@ -131,10 +128,10 @@ fn Model.is_decided(self, text: Sentence) -> Bool {
   @accepted.has(text) or @lineage(text).pile is not none
 }
 
-fn plain_samoan(text: Sentence) -> Text { unicode.lower(text.samoan).replace("!", "") }
+fn bare_words(text: Sentence) -> Text { unicode.lower(text.samoan).replace("!", "") }
 
 fn Model.is_respectful(self, text: Sentence) -> Bool {
-  @lineages.any(one => one.pile == :respectful and plain_samoan(one.latest()) == plain_samoan(text))
+  @lineages.any(one => one.pile == :respectful and bare_words(one.latest()) == bare_words(text))
 }
 
 // Returns false if the correction is refused.
@@ -235,13 +232,14 @@ test "corrections match a plain model, through other decisions, restarts and new
       .all(one => model.rows.any(row => model.lineage(row).latest() == one))
 
     for _ in 0..12 {
-      from = select_at_random(edit app, edit rng) else continue
+      select_on_any_tab(edit app, edit rng)
+      from = app.selected_sentence() else continue
       if rng.below(3) > 0 {
         move_at_random(edit app, edit rng)
         model.follow(app.course)
       } else {
         (to, flags_before) = (random_text(edit rng, translation_count), flags(app.course))
-        is_made = refusal(edit app, from, to.samoan, to.translation) == "none"
+        is_made = try_correcting(edit app, from, to.samoan, to.translation) == "none"
         expect is_made == model.correct(from, to)
         if to.samoan == from.samoan { expect flags(app.course) == flags_before }
       }

@@ -1,6 +1,6 @@
 import random
 import ./listing { Row, Tab }
-import ./samples { app_of, random_course }
+import ./samples { app_of, random_course, select_drawn }
 
 fn new_words_of(row: Row) -> List<Word> {
   match row {
@@ -17,8 +17,7 @@ test "the preview has the words and flags that the tabs show after Enter" (seed:
   var rng = random.new(seed)
   for tab in Tab.all {
     var app = app_of(start)
-    app.open(tab)
-    app.selected = rng.below(max(app.rows.size, 1))
+    select_drawn(edit app, tab, count => rng.below(count))
     app.start_draft()
     edit draft = app.draft else continue
     other = sentences[rng.below(sentences.size)]

@@ -1,7 +1,8 @@
-// Short ways for tests to make sentences and courses.
+// Short ways for tests to make sentences, courses and apps.
 import random
 import ./app { App }
 import ./course { Course }
+import ./listing { Tab }
 import ./sentence { Sentence }
 import ./sheet { Sheet, SheetRow }
 import ./spelling { Word }
@@ -33,6 +34,17 @@ pub fn sheet_of(sentences: [Sentence]) -> Sheet {
 pub fn sheet_for(made: Course) -> Sheet { sheet_of(made.sentences.keys()) }
 
 pub fn app_of(made: Course) -> App { App.new(made, sheet_for(made)) }
+
+// Opens the tab, and selects the position that `draw` gives, which is below its argument.
+pub fn select_drawn(edit app: App, tab: Tab, draw: fn(Size) -> Size) {
+  app.open(tab)
+  app.selected = draw(max(app.rows.size, 1))
+}
+
+pub fn select_on_any_tab(edit app: App, edit rng: random.Rng) {
+  tab = Tab.all[rng.below(Tab.all.size)]
+  select_drawn(edit app, tab, count => rng.below(count))
+}
 
 // Generated sentences use few words, so that they overlap. Most differ only by a mark.
 pub table DrawnWord | spelling: Str {

@@ -2,7 +2,8 @@ import random
 import unicode
 import ./course { Course }
 import ./samples {
-  Drawn, as_written, course_of, has_respectful_twin, random_course, said, vocabulary,
+  Drawn, as_written, course_of, has_respectful_twin, random_course, said, select_drawn,
+  select_on_any_tab, vocabulary,
 }
 import ./decisions
 import ./keyboard { down }
@@ -186,7 +187,7 @@ fn versions(samoan: Str) -> List<Sentence> {
 }
 
 // Returns the Samoan of each printed sentence, in small letters and with no punctuation.
-fn plain_samoan(printed: Str) -> List<Text> {
+fn printed_samoan(printed: Str) -> List<Text> {
   unindented = printed.lines().filter(line => not line.starts_with(" "))
   unindented.filter(line => line.ends_with(".") or line.ends_with("”")).map(line => {
     Text.from_chars(unicode.lower(line).char_list().filter(char => not "“”,.!".contains("{char}")))
@@ -201,16 +202,15 @@ test "no keys print the same Samoan in a lesson and as respectful, and all can b
   var earlier = List<Course>()
   for _ in 0..20 {
     before = copy speaker.app.course
-    speaker.app.open(Tab.all[rng.below(Tab.all.size)])
-    speaker.app.selected = rng.below(max(speaker.app.rows.size, 1))
+    select_on_any_tab(edit speaker.app, edit rng)
     _ = speaker.press(["a", "a", "a", "s", "r", "x"][rng.below(6)])
     if speaker.app.course != before { earlier.push(before) }
 
     printed = report.lessons(speaker.app.course, speaker.app.sheet)
     (lessons, respectful) = printed.cut_text("Respectful speech")
-    saved = plain_samoan(respectful else "")
+    saved = printed_samoan(respectful else "")
     expect saved.size == speaker.app.course.pile(:respectful).size
-    expect plain_samoan(lessons).all(samoan => not saved.has(samoan))
+    expect printed_samoan(lessons).all(samoan => not saved.has(samoan))
   }
 
   for before in reverse earlier {
@@ -222,13 +222,12 @@ test "no keys print the same Samoan in a lesson and as respectful, and all can b
 test "a key decides only the selected sentence or its Samoan, and can be saved and undone" (
   seed: u64,
   tab: Tab,
-  row: u8,
+  position: u8,
 ) {
   before = random_course(seed)
   for key in ["a", "r", "s", "x"] {
     var speaker = Speaker(before)
-    speaker.app.open(tab)
-    speaker.app.selected = row % max(speaker.app.rows.size, 1)
+    select_drawn(edit speaker.app, tab, count => position % count)
     selected = speaker.app.selected_sentence()
     _ = speaker.press(key)
     others = before.order.sentences().filter(other => selected != other)
@@ -264,12 +263,14 @@ fn place_by_queue(course: Course, sentence: Sentence) -> Size {
   offers.first_where(offer => offer.sentence == sentence)?.place else course.order.steps.size
 }
 
-test "a sentence goes to the same place, whichever tab it's accepted from" (seed: u64, row: u8) {
+test "a sentence goes to the same place, whichever tab it's accepted from" (
+  seed: u64,
+  position: u8,
+) {
   before = random_course(seed)
   for tab in Tab.all {
     var speaker = Speaker(before)
-    speaker.app.open(tab)
-    speaker.app.selected = row % max(speaker.app.rows.size, 1)
+    select_drawn(edit speaker.app, tab, count => position % count)
     sentence = speaker.app.selected_sentence() else continue
     if before.status(sentence) is :accepted(_) { continue }
 
