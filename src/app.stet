@@ -2,7 +2,7 @@
 import ./contributions
 import ./course { Course, Objection, Overwritten, Status, is_displaced }
 import ./draft { Draft }
-import ./listing { Row, Tab, tab_of }
+import ./listing { Item, Tab, tab_of }
 import ./sentence { Sentence }
 import ./sheet { Sheet }
 
@@ -26,7 +26,7 @@ pub type App {
   added_at_start: Frozen<Set<Sentence>>,
   pub readonly new_alsos: Frozen<Set<Sentence>>,
   pub readonly tab: Tab = :queue,
-  pub readonly rows: List<Row> = [],
+  pub readonly items: List<Item> = [],
   pub selected: Size = 0,
   pub is_showing_help: Bool = false,
   // The editor is open while there's a draft.
@@ -56,7 +56,7 @@ pub fn App.new(
 
 pub fn App.open(edit self, tab: Tab) {
   @tab = tab
-  @rows = listing.rows(@course, tab)
+  @items = listing.items(@course, tab)
   @selected = 0
 }
 
@@ -64,16 +64,16 @@ pub fn App.open(edit self, tab: Tab) {
 pub fn App.select_next_flag(edit self) {
   from = if @tab is :lessons { @selected + 1 } else { 0 }
   @open(:lessons)
-  for offset in 0..@rows.size {
-    at = (from + offset) % @rows.size
-    if @rows[at] is :flagged(_) {
+  for offset in 0..@items.size {
+    at = (from + offset) % @items.size
+    if @items[at] is :flagged(_) {
       @selected = at
       return
     }
   }
 }
 
-pub fn App.selected_sentence(self) -> Sentence? { (try @rows.get(@selected)).sentence() }
+pub fn App.selected_sentence(self) -> Sentence? { (try @items.get(@selected)).sentence() }
 
 // Returns those of the selected sentence, on the two tabs that show them.
 pub fn App.other_translations(self) -> List<Text> {
@@ -84,7 +84,7 @@ pub fn App.other_translations(self) -> List<Text> {
 
 pub fn App.accept(edit self) {
   sentence = @selected_sentence() else return
-  place = if @rows[@selected] is :offer(offer) { offer.place } else { @course.order.steps.size }
+  place = if @items[@selected] is :offer(offer) { offer.place } else { @course.order.steps.size }
   move = Move { sentence, status_before: @course.status(sentence) }
   @course.accept(sentence, place) catch refusal {
     @taken_out = []
@@ -130,8 +130,8 @@ fn Move.before(course: Course, sentence: Sentence, status: Status) -> Move {
 }
 
 pub fn App.start_draft(edit self) {
-  row = @rows.get(@selected) else return
-  @draft = Draft.new(row.shown_sentence())
+  item = @items.get(@selected) else return
+  @draft = Draft.new(item.shown_sentence())
 }
 
 pub fn App.confirm_draft(edit self) {
@@ -166,7 +166,7 @@ fn App.correct(edit self, sentence: Sentence, samoan: Str, translation: Str) {
   @note_change("Corrected: {text.samoan}", move.taken_out.map(((other, _)) => other))
   @has_merged = is_merge
   @history.push(move)
-  if @rows.find_where(row => row.sentence() == text) is some(at) { @selected = at }
+  if @items.find_where(item => item.sentence() == text) is some(at) { @selected = at }
 }
 
 fn explain(objection: Objection) -> Text {
@@ -202,10 +202,10 @@ fn App.note_change(edit self, notice: Str, take taken_out: List<Sentence> = []) 
     @new_alsos = Frozen.of(Set.of(@course.waiting().filter(one => @added_at_start.has(one))))
   }
 
-  @rows = listing.rows(@course, @tab)
+  @items = listing.items(@course, @tab)
 
   // The queue has been ranked again, so it goes back to its best offer.
-  @selected = if @tab is :queue or @rows.is_empty() { 0 } else { min(@selected, @rows.size - 1) }
+  @selected = if @tab is :queue or @items.is_empty() { 0 } else { min(@selected, @items.size - 1) }
 }
 
 table outcome(status: Status) -> Str {

@@ -208,8 +208,8 @@ fn Model.check(self, app: App) {
   }
 
   // Text that was corrected is on no tab.
-  for row in Tab.all.flat_map(tab => listing.rows(app.course, tab)) {
-    expect @lineage(row.shown_sentence()).latest() == row.shown_sentence()
+  for item in Tab.all.flat_map(tab => listing.items(app.course, tab)) {
+    expect @lineage(item.shown_sentence()).latest() == item.shown_sentence()
   }
 }
 

@@ -1,7 +1,7 @@
-// The card at the top of the screen, which shows the selected row in full.
+// The card at the top of the screen, which shows the selected item in full.
 import extra/term_ui as ui
 import extra/tui { Run, Style }
-import ./listing { Row }
+import ./listing { Item }
 import ./queue { Offer }
 import ./sentence { Sentence }
 import ./shortage { Shortage, examples_wanted }
@@ -13,8 +13,8 @@ pub const flag = Style { color: :red, bold: true }
 // This isn't underlined or in italics, which would make the marks harder to see.
 pub const new_word = Style { color: :yellow, bold: true }
 
-pub fn show(row: Row, other_translations: [Text]) {
-  match row {
+pub fn show(item: Item, other_translations: [Text]) {
+  match item {
     :offer(offer) => show_offer(offer, other_translations)
     :taught(step, lesson) => {
       show_standing(step.sentence, step.new_words, "In lesson {lesson}.", other_translations)

@@ -153,30 +153,30 @@ pub fn Course.order_if_corrected(self, sentence: Sentence, text: Sentence) -> Or
   corrected
 }
 
-// What a correction overwrites. `rows` has the sentence, and any other that already had the new
-// `text`, with their places in the course. `earlier` has the texts that it was corrected from.
+// What a correction overwrites. `positions` has the sentence, and any other that already had the
+// new `text`, with where they were in `sentences`. `earlier` has the texts it was corrected from.
 pub type Overwritten {
   sentence: Sentence,
   pub readonly text: Sentence,
-  rows: List<(Size, Sentence)>,
+  positions: List<(Size, Sentence)>,
   earlier: List<Sentence>,
 }
 
 pub fn Course.overwritten_by(self, sentence: Sentence, text: Sentence) -> Overwritten {
-  var rows = List<(Size, Sentence)>()
+  var positions = List<(Size, Sentence)>()
   for one in [sentence, text] {
-    if @sentences.position(one) is some(row) { rows.push((row, one)) }
+    if @sentences.position(one) is some(at) { positions.push((at, one)) }
   }
 
   earlier = @corrections.filter((_, current) => current == sentence).keys()
-  Overwritten { sentence, text, rows: rows.sorted_by(((row, _)) => row), earlier }
+  Overwritten { sentence, text, positions: positions.sorted_by(((at, _)) => at), earlier }
 }
 
 // Takes back the latest correction. The sentence comes back waiting, so if it has a decision of its
 // own, remove that first and make it again afterward.
 pub fn Course.restore_text(edit self, overwritten: Overwritten) {
   var sentences = @sentences.keys().filter(one => one != overwritten.text)
-  for (row, one) in overwritten.rows { sentences.insert(row, one) }
+  for (at, one) in overwritten.positions { sentences.insert(at, one) }
 
   var corrections = copy @corrections
   _ = corrections.swap_remove(overwritten.sentence)

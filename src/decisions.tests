@@ -48,8 +48,8 @@ test "a corrected course reads back as it was, from the same rows" (
     if pile is some(to) { course.set_status(drawn.sentence(), :set_aside(to)) }
   }
 
-  for (row, drawn) in corrections {
-    sentence = course.sentences.keys()[row % course.sentences.size]
+  for (position, drawn) in corrections {
+    sentence = course.sentences.keys()[position % course.sentences.size]
     if drawn.sentence() != sentence {
       course.correct(sentence, drawn.sentence()) catch _ {}
     }

@@ -1,13 +1,13 @@
 import random
-import ./listing { Row, Tab }
+import ./listing { Item, Tab }
 import ./samples { app_of, random_course, select_drawn }
 
-fn new_words_of(row: Row) -> List<Word> {
-  match row {
+fn new_words_of(item: Item) -> List<Word> {
+  match item {
     :offer(offer) => [offer.word]
     :taught(step, _) | :flagged(step) => step.new_words
     :unplaced(_, words) | :reserved(_, words) => words
-    :word(_) => panic("that's no sentence's row")
+    :word(_) => panic("that's no sentence's item")
   }
 }
 
@@ -28,12 +28,12 @@ test "the preview has the words and flags that the tabs show after Enter" (seed:
 
     app.confirm_draft()
     if app.draft is not none { continue }
-    rows = Tab.all.flat_map(one => listing.rows(app.course, one))
-    shown = rows.filter(row => row.sentence() == text)
-    flagged_count = rows.count(row => row is :flagged(_))
+    items = Tab.all.flat_map(one => listing.items(app.course, one))
+    shown = items.filter(item => item.sentence() == text)
+    flagged_count = items.count(item => item is :flagged(_))
     expect not shown.is_empty()
-    for row in shown {
-      expect preview == Preview { new_words: new_words_of(row), flagged_count }
+    for item in shown {
+      expect preview == Preview { new_words: new_words_of(item), flagged_count }
     }
   }
 }

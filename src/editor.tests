@@ -183,7 +183,7 @@ test "the editor says that a waiting sentence will be rejected, unless Enter wou
 // The title of the tab that lists the sentence, apart from the queue.
 fn tab_with(course: Course, sentence: Sentence) -> Text {
   tab = Tab.all.first_where(one => {
-    one is not :queue and listing.rows(course, one).any(row => row.sentence() == sentence)
+    one is not :queue and listing.items(course, one).any(item => item.sentence() == sentence)
   }) else panic("it's on no tab")
 
   tab.title

@@ -1,4 +1,4 @@
-// The tabs, and the rows that each one lists.
+// The tabs, and the items that each one lists.
 import ./course { Course, Status, reserved_among }
 import ./order { Order, Step }
 import ./queue { Offer }
@@ -27,7 +27,8 @@ pub table tab_of(status: Status) -> Tab {
   :set_aside(:respectful) => :respectful
 }
 
-pub type Row =
+// One line of a tab. A "row" is always one of the sheet's.
+pub type Item =
   | offer(Offer)
   | taught(Step, lesson: Size)
   | flagged(Step)
@@ -35,13 +36,13 @@ pub type Row =
   | reserved(Sentence, new_words: List<Word>)
   | word(Shortage)
 
-// Returns the sentence that a key acts on when this row is selected.
-pub fn Row.sentence(self) -> Sentence? {
+// Returns the sentence that a key acts on when this item is selected.
+pub fn Item.sentence(self) -> Sentence? {
   if self is :word(_) { none } else { @shown_sentence() }
 }
 
-// A word's row shows an example, which can be corrected there, but not otherwise decided.
-pub fn Row.shown_sentence(self) -> Sentence {
+// A word's item shows an example, which can be corrected there, but not otherwise decided.
+pub fn Item.shown_sentence(self) -> Sentence {
   match self {
     :offer(offer) => offer.sentence
     :taught(step, _) | :flagged(step) => step.sentence
@@ -50,19 +51,19 @@ pub fn Row.shown_sentence(self) -> Sentence {
   }
 }
 
-pub fn rows(course: Course, tab: Tab) -> List<Row> {
+pub fn items(course: Course, tab: Tab) -> List<Item> {
   match tab {
-    :queue => queue.offers(course).map(offer => Row.offer(offer))
-    :lessons => lesson_rows(course.order)
-    :waiting => unplaced_rows(course, course.waiting())
-    :respectful => unplaced_rows(course, course.pile(:respectful))
-    :rejected => unplaced_rows(course, course.pile(:rejected))
-    :words => shortage.shortages(course).map(short => Row.word(short))
+    :queue => queue.offers(course).map(offer => Item.offer(offer))
+    :lessons => lesson_items(course.order)
+    :waiting => unplaced_items(course, course.waiting())
+    :respectful => unplaced_items(course, course.pile(:respectful))
+    :rejected => unplaced_items(course, course.pile(:rejected))
+    :words => shortage.shortages(course).map(short => Item.word(short))
   }
 }
 
-fn lesson_rows(order: Order) -> List<Row> {
-  var listed = List<Row>(), taught_count: Size = 0
+fn lesson_items(order: Order) -> List<Item> {
+  var listed = List<Item>(), taught_count: Size = 0
   for step in order.steps {
     if step.is_flagged() {
       listed.push(:flagged(step))
@@ -77,7 +78,7 @@ fn lesson_rows(order: Order) -> List<Row> {
 
 // Repairs come first, as offers, so that they go to the same place as from the queue. Of the rest,
 // those with the fewest new words come first, so practice sentences are at the top.
-fn unplaced_rows(course: Course, sentences: [Sentence]) -> List<Row> {
+fn unplaced_items(course: Course, sentences: [Sentence]) -> List<Item> {
   order = course.order
   reserved = reserved_among(course.piles, sentences)
   repairs = queue.repairs(order, sentences.filter(one => not reserved.has(one)))
@@ -87,8 +88,8 @@ fn unplaced_rows(course: Course, sentences: [Sentence]) -> List<Row> {
     .map(one => (one, order.unfamiliar_words(one, order.steps.size)))
     .sorted_by(((_, new_words)) => new_words.size)
     .map(((one, new_words)) => {
-      if reserved.has(one) { Row.reserved(one, new_words) } else { Row.unplaced(one, new_words) }
+      if reserved.has(one) { Item.reserved(one, new_words) } else { Item.unplaced(one, new_words) }
     })
 
-  repairs.map(offer => Row.offer(offer)) + others
+  repairs.map(offer => Item.offer(offer)) + others
 }

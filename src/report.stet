@@ -55,13 +55,13 @@ pub fn words_needed(course: Course) -> Text {
   shortages = shortage.shortages(course)
   if shortages.is_empty() { return "Every word has enough example sentences.\n" }
 
-  var rows: List<List<Text>> = [["Word", "Usable", "Stuck", "As in"]]
+  var lines: List<List<Text>> = [["Word", "Usable", "Stuck", "As in"]]
   for short in shortages {
     example = "{short.example.samoan} = {short.example.translation}"
-    rows.push([short.word, "{short.usable}", "{short.stuck}", example])
+    lines.push([short.word, "{short.usable}", "{short.stuck}", example])
   }
 
-  "{shortage_key}\n\n{unicode.format_table(rows, [:left, :right, :right, :left])}"
+  "{shortage_key}\n\n{unicode.format_table(lines, [:left, :right, :right, :left])}"
 }
 
 pub fn rows_to_fix(course: Course, sheet: Sheet) -> Text {

@@ -38,7 +38,7 @@ pub fn app_of(made: Course) -> App { App.new(made, sheet_for(made)) }
 // Opens the tab, and selects the position that `draw` gives, which is below its argument.
 pub fn select_drawn(edit app: App, tab: Tab, draw: fn(Size) -> Size) {
   app.open(tab)
-  app.selected = draw(max(app.rows.size, 1))
+  app.selected = draw(max(app.items.size, 1))
 }
 
 pub fn select_on_any_tab(edit app: App, edit rng: random.Rng) {

@@ -4,7 +4,7 @@ import extra/tui { Style }
 import ./app { App }
 import ./card { flag, muted }
 import ./editor
-import ./listing { Row, Tab }
+import ./listing { Item, Tab }
 import ./order { Order }
 import ./report { sentences_per_lesson }
 import ./sentence { Sentence }
@@ -26,7 +26,7 @@ const help = """
 
   A sentence is flagged when it's left with two or more new words. The queue then offers any repairs first.
 
-  Each decision is saved at once. The results are in lessons.txt, words-needed.txt and rows-to-fix.txt, in the course's folder.
+  Each decision is saved at once. The results are in lessons.txt, words-needed.txt and items-to-fix.txt, in the course's folder.
   """
 
 const missing = Style { color: :magenta }
@@ -39,7 +39,7 @@ pub fn show(edit app: App) {
   show_tabs(edit app)
 
   // This gets the room that's left, so that a tall card can't squeeze out the notices.
-  ui.column(height: :fill, () => show_rows(edit app))
+  ui.column(height: :fill, () => show_items(edit app))
   ui.column(padding: (1, 0), () => {
     if not app.not_in_sheet.is_empty() { show_missing_count(app.not_in_sheet.size) }
     if not app.new_alsos.is_empty() { show_new_also_count(app.new_alsos.size) }
@@ -103,7 +103,7 @@ fn handle_keys(edit app: App) {
     if is_decided and ui.is_pressed(:char('x'), help: "remove") { app.remove() }
   }
 
-  if not app.rows.is_empty() and ui.is_pressed(:char('e'), help: "edit") { app.start_draft() }
+  if not app.items.is_empty() and ui.is_pressed(:char('e'), help: "edit") { app.start_draft() }
   has_flags = app.course.order.flagged_count() > 0
   if has_flags and ui.is_pressed(:char('f'), help: "next flag") { app.select_next_flag() }
   if app.can_undo() and ui.is_pressed(:char('u'), help: "undo") { app.undo() }
@@ -132,35 +132,35 @@ fn show_tabs(edit app: App) {
   })
 }
 
-fn show_rows(edit app: App) {
-  if app.rows.is_empty() {
+fn show_items(edit app: App) {
+  if app.items.is_empty() {
     return ui.panel(app.tab.title, height: :fill, padding: (1, 0), () => ui.text(app.tab.if_empty))
   }
 
-  title = "{app.tab.title}: {app.selected + 1} of {app.rows.size}"
+  title = "{app.tab.title}: {app.selected + 1} of {app.items.size}"
   other_translations = app.other_translations()
-  ui.panel(title, padding: (1, 0), () => card.show(app.rows[app.selected], other_translations))
-  app.selected = ui.list(app.tab.name, app.rows.size, app.selected, at => {
-    row = app.rows[at]
-    is_missing = row.sentence() is some(sentence) and app.not_in_sheet.has(sentence)
-    is_new_also = app.tab is :waiting and app.new_alsos.has(row.shown_sentence())
-    show_row(row, is_missing, is_new_also)
+  ui.panel(title, padding: (1, 0), () => card.show(app.items[app.selected], other_translations))
+  app.selected = ui.list(app.tab.name, app.items.size, app.selected, at => {
+    item = app.items[at]
+    is_missing = item.sentence() is some(sentence) and app.not_in_sheet.has(sentence)
+    is_new_also = app.tab is :waiting and app.new_alsos.has(item.shown_sentence())
+    show_item(item, is_missing, is_new_also)
   })
 }
 
-fn show_row(row: Row, is_missing: Bool, is_new_also: Bool) {
+fn show_item(item: Item, is_missing: Bool, is_new_also: Bool) {
   ui.row(gap: 1, padding: (2, 0), () => {
-    show_samoan(row)
+    show_samoan(item)
     ui.row(width: :percent(38), gap: 1, () => {
-      ui.label(row.shown_sentence().translation, style: muted, width: :fill)
+      ui.label(item.shown_sentence().translation, style: muted, width: :fill)
       if is_missing { ui.label("not in the sheet", style: missing) }
       if is_new_also { ui.label("new Also", style: unchecked) }
     })
   })
 }
 
-fn show_samoan(row: Row) {
-  match row {
+fn show_samoan(item: Item) {
+  match item {
     :offer(offer) => show_tagged(offer.word, muted, offer.sentence, [offer.word])
     :taught(step, lesson) => show_tagged("Lesson {lesson}", muted, step.sentence, step.new_words)
     :flagged(step) => show_tagged("! Flagged", flag, step.sentence, step.new_words)

@@ -356,8 +356,8 @@ test "only the queue and the lessons show other translations, even of a flag or 
   var speaker = Speaker { app: App.new(resumed, samples.sheet_of(rows)) }
   tab = each(Tab.all)
   speaker.app.open(tab)
-  expect not speaker.app.rows.is_empty()
-  for at in 0..speaker.app.rows.size {
+  expect not speaker.app.items.is_empty()
+  for at in 0..speaker.app.items.size {
     speaker.app.selected = at
     lines = card_lines(speaker.press(""))
 

@@ -13,8 +13,8 @@ fn also_on_card(program: HostProcess) -> Text? {
   Text((try rest).cut_text("│").0.trim())
 }
 
-// Returns each row on the screen that's marked as a new Also, with its spaces tidied.
-fn marked_rows(program: HostProcess) -> List<Text> {
+// Returns each item on the screen that's marked as a new Also, with its spaces tidied.
+fn marked_items(program: HostProcess) -> List<Text> {
   screen = screen_of(program)
   screen.lines()
     .filter_map(line => (try line.trim().strip_suffix("new Also")).words().list().join(" "))
@@ -168,13 +168,13 @@ test "a translation that a start adds to the lessons is counted and marked, in t
     second = open_course()
     expect shows(second, "1 new Also went into the lessons. Press 3 to check the Waiting tab.")
     press(second, "3{down}", "│ The father.")
-    expect marked_rows(second) == ["practice ʻO le tama. The father."]
+    expect marked_items(second) == ["practice ʻO le tama. The father."]
     expect file("decisions.json") == saved and file("lessons.txt").contains("Also: The father.")
 
     press(second, "r", "Rejected: ʻO le tama.")
     expect not screen_of(second).contains("new Also") and not file("lessons.txt").contains("father")
     press(second, "u", "1 new Also went")
-    expect marked_rows(second) == ["practice ʻO le tama. The father."]
+    expect marked_items(second) == ["practice ʻO le tama. The father."]
     expect file("lessons.txt").contains("Also: The father.")
     expect leave(second) == 0
 
@@ -187,7 +187,7 @@ test "a translation that a start adds to the lessons is counted and marked, in t
     fourth = open_course()
     press(fourth, "3", "Waiting: 1 of 4")
     expect screen_of(fourth).contains("2 new Alsos went")
-    expect marked_rows(fourth)
+    expect marked_items(fourth)
       == ["practice ʻO le tama. The child.", "practice ʻO le tama. The father."]
     expect leave(fourth) == 0
   })
@@ -204,7 +204,7 @@ test "a rejected translation whose Samoan was mended in the sheet is a new Also"
     press(second, "3", "Waiting: 1 of 1")
     expect screen_of(second).contains("1 new Also went")
     expect screen_of(second).contains("1 sentence is not in the sheet.")
-    expect marked_rows(second) == ["practice ʻO le tamā. The mother."]
+    expect marked_items(second) == ["practice ʻO le tamā. The mother."]
     expect leave(second) == 0
   })
 }
@@ -227,8 +227,9 @@ test "each start tells of exactly the waiting translations that it adds to the l
         not decided.has(row) and is_printed(row, after) and not is_printed(row, before)
       })
 
-      // A row may be a repair, which has another tag and is listed first.
-      untagged = marked_rows(program).map(row => Text(row.cut(' ').1 else panic("it has no tag")))
+      // An item may be a repair, which has another tag and is listed first.
+      untagged =
+        marked_items(program).map(item => Text(item.cut(' ').1 else panic("it has no tag")))
       expect untagged.sorted() == added.map(row => row.replace(",", " ")).sorted()
       expect screen_of(program).contains("\n {added.size} new Also") == (added.size > 0)
       expect leave(program) == 0
@@ -273,11 +274,11 @@ test "a new Also is marked only while it waits unchanged" with scenarios {
       press(program, "3{keys}", notice)
       expect not screen_of(program).contains("new Also")
       press(program, "u", "1 new Also went")
-      expect marked_rows(program) == ["practice ʻO le tama. The father."]
+      expect marked_items(program) == ["practice ʻO le tama. The father."]
     }
 
     press(program, "2x3", "Waiting: 1 of 2")
-    expect marked_rows(program) == ["1 new ʻO le tama. The father."]
+    expect marked_items(program) == ["1 new ʻO le tama. The father."]
     expect leave(program) == 0
   })
 }
