@@ -84,7 +84,7 @@ fn Course.objection(self, sentence: Sentence, text: Sentence) -> Objection? {
   if @corrections.get(text) is some(owner) and owner != sentence { return :retired(owner) }
   (own, other) = (@status(sentence), @status(text))
   if own is not :waiting and other is not :waiting { return :both_decided(other) }
-  if own is :accepted(_) and reserved_among(@piles, [text]).has(text) { :respectful } else { none }
+  if own is :accepted(_) and reserves(@piles, text) { :respectful } else { none }
 }
 
 // Two sentences becoming one: where the other stands, and where the one will.

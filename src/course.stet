@@ -73,6 +73,12 @@ pub fn reserved_among(piles: Map<Sentence, Pile>, sentences: [Sentence]) -> Set<
   }))
 }
 
+pub fn reserves(piles: Map<Sentence, Pile>, sentence: Sentence) -> Bool {
+  claim result == is_reserved(piles, sentence)
+
+  reserved_among(piles, [sentence]).has(sentence)
+}
+
 pub fn Course.new(starting: Set<Word>, contributed: [Sentence]) -> Course {
   Course.resume(starting, contributed, [], Map(), Map())
 }
@@ -172,7 +178,7 @@ pub fn Course.accept(edit self, sentence: Sentence, place: Size) {
   }
 
   if @order.place_of(sentence) is not none { fail Refusal.already_accepted }
-  if reserved_among(@piles, [sentence]).has(sentence) { fail Refusal.reserved }
+  if reserves(@piles, sentence) { fail Refusal.reserved }
   new_words = @order.unfamiliar_words(sentence, place)
   if new_words.size > 1 { fail Refusal.too_many_new(new_words) }
   @set_status(sentence, :accepted(place))
@@ -188,7 +194,7 @@ pub fn is_displaced(accepted: Sentence, moved: Sentence, status: Status) -> Bool
 // put a sentence where it's flagged, as undoing its removal has to.
 pub fn Course.set_status(edit self, sentence: Sentence, status: Status) {
   require @sentences.has(sentence)
-  require status is not :accepted(_) or not reserved_among(@piles, [sentence]).has(sentence)
+  require status is not :accepted(_) or not reserves(@piles, sentence)
 
   // Saving it as respectful takes its Samoan out of the lessons. The other accepted sentences stay,
   // in the same order, with the same starting vocabulary.

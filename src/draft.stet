@@ -1,7 +1,7 @@
 // A correction that's being typed, and what it would do to the course.
 import extra/tui
 import ./contributions
-import ./course { Course, Merge, reserved_among }
+import ./course { Course, Merge, reserves }
 import ./order { Order }
 import ./queue
 import ./sentence { Sentence }
@@ -57,6 +57,6 @@ pub fn Draft.preview(self, course: Course) -> Preview? {
 // A repair's new word is the one that it would teach ahead of the flag, as on its tab.
 fn Draft.place_if_accepted(self, course: Course, order: Order, text: Sentence) -> Size {
   other_piles = course.piles.filter((other, _) => other != @sentence)
-  if reserved_among(other_piles, [text]).has(text) { return order.steps.size }
+  if reserves(other_piles, text) { return order.steps.size }
   queue.repairs(order, [text]).first()?.place else order.steps.size
 }
