@@ -1,6 +1,6 @@
 // The state of the interface, and what the speaker can do to it. It knows nothing about the screen.
 import ./contributions
-import ./course { Course, Objection, Overwritten, Status, is_displaced }
+import ./course { Course, Objection, Overwritten, Refusal, Status, is_displaced }
 import ./draft { Draft }
 import ./listing { Item, Tab, tab_of }
 import ./sentence { Sentence }
@@ -17,6 +17,15 @@ data Move {
 
 data NotCorrected { reason: Text }
 
+// What just happened. It stays on the screen until the next notice replaces all of it.
+pub data Notice {
+  message: Text = "",
+  // Whether a correction made two sentences one.
+  has_merged: Bool = false,
+  // The sentences that left the lessons because their Samoan is saved as respectful.
+  taken_out: List<Sentence> = [],
+}
+
 pub type App {
   pub readonly course: Course,
   pub readonly sheet: Sheet,
@@ -31,11 +40,7 @@ pub type App {
   pub is_showing_help: Bool = false,
   // The editor is open while there's a draft.
   pub draft: Draft? = none,
-  pub readonly notice: Text = "",
-  // The sentences that just left the lessons because their Samoan is saved as respectful.
-  pub readonly taken_out: List<Sentence> = [],
-  // Whether the notice is of a correction that made two sentences one.
-  pub readonly has_merged: Bool = false,
+  pub readonly notice: Notice,
   // Counts the changes to the course, so that main knows when to save.
   pub readonly revision: Size = 0,
   history: List<Move> = [],
@@ -49,7 +54,8 @@ pub fn App.new(
 ) -> App {
   not_in_sheet = sheet.missing(course)
   added = Frozen.of(new_alsos)
-  var app = App { course, sheet, not_in_sheet, added_at_start: added, new_alsos: added, taken_out }
+  notice = Notice { taken_out }
+  var app = App { course, sheet, not_in_sheet, added_at_start: added, new_alsos: added, notice }
   app.open(:queue)
   app
 }
@@ -87,19 +93,19 @@ pub fn App.accept(edit self) {
   place = if @items[@selected] is :offer(offer) { offer.place } else { @course.order.steps.size }
   move = Move { sentence, status_before: @course.status(sentence) }
   @course.accept(sentence, place) catch refusal {
-    @taken_out = []
-    @has_merged = false
-    @notice = match refusal {
-      :already_accepted => "That sentence is already accepted."
-      :reserved => "Not accepted. The same Samoan is saved for respectful speech."
-      :too_many_new(words) => "Not accepted. It has {words.size} new words: {words.join(", ")}"
-    }
-
+    @notice = Notice { message: explain_refusal(refusal) }
     return
   }
 
-  @history.push(move)
-  @note_change("{outcome(:accepted(place))}: {sentence.samoan}")
+  @record(move, "{outcome(:accepted(place))}: {sentence.samoan}")
+}
+
+fn explain_refusal(refusal: Refusal) -> Text {
+  match refusal {
+    :already_accepted => "That sentence is already accepted."
+    :reserved => "Not accepted. The same Samoan is saved for respectful speech."
+    :too_many_new(words) => "Not accepted. It has {words.size} new words: {words.join(", ")}"
+  }
 }
 
 pub fn App.reject(edit self) { @move_selected(:set_aside(:rejected)) }
@@ -112,8 +118,7 @@ fn App.move_selected(edit self, status: Status) {
   sentence = @selected_sentence() else return
   move = Move.before(@course, sentence, status)
   @course.set_status(sentence, status)
-  @note_change("{outcome(status)}: {sentence.samoan}", move.taken_out.map(((other, _)) => other))
-  @history.push(move)
+  @record(move, "{outcome(status)}: {sentence.samoan}")
 }
 
 fn Move.before(course: Course, sentence: Sentence, status: Status) -> Move {
@@ -160,16 +165,14 @@ fn App.correct(edit self, sentence: Sentence, samoan: Str, translation: Str) {
 
   is_merge = @course.merge_if_corrected(sentence, text) is not none
   @course.correct(sentence, text) catch objection {
-    fail NotCorrected { reason: explain(objection) }
+    fail NotCorrected { reason: explain_objection(objection) }
   }
 
-  @note_change("Corrected: {text.samoan}", move.taken_out.map(((other, _)) => other))
-  @has_merged = is_merge
-  @history.push(move)
+  @record(move, "Corrected: {text.samoan}", has_merged: is_merge)
   if @items.find_where(item => item.sentence() == text) is some(at) { @selected = at }
 }
 
-fn explain(objection: Objection) -> Text {
+fn explain_objection(objection: Objection) -> Text {
   match objection {
     :retired(owner) =>
       "another sentence was corrected from that text, to “{owner.samoan}” ({owner.translation})"
@@ -189,13 +192,17 @@ pub fn App.undo(edit self) {
 
   @course.set_status(move.sentence, move.status_before)
   for (other, place) in move.taken_out { @course.set_status(other, :accepted(place)) }
-  @note_change("Undone: {move.sentence.samoan}")
+  @note_change(Notice { message: "Undone: {move.sentence.samoan}" })
 }
 
-fn App.note_change(edit self, notice: Str, take taken_out: List<Sentence> = []) {
+// Tells of a decision that has just been made, and keeps it for undo.
+fn App.record(edit self, take move: Move, message: Str, has_merged: Bool = false) {
+  @note_change(Notice { message, has_merged, taken_out: move.taken_out.map(((other, _)) => other) })
+  @history.push(move)
+}
+
+fn App.note_change(edit self, take notice: Notice) {
   @notice = notice
-  @taken_out = taken_out
-  @has_merged = false
   @revision += 1
   @not_in_sheet = @sheet.missing(@course)
   if not @added_at_start.is_empty() {

@@ -121,7 +121,7 @@ test "correcting a respectful sentence takes its new Samoan out, and one undo pu
 
   expect speaker.press("4e{erase}ʻO le fale!").contains("1 sentence would be flagged")
   expect speaker.press("\r").contains("1 sentence was taken out of the lessons")
-  expect speaker.app.taken_out == [a] and speaker.new_words() == ["fale lenei"]
+  expect speaker.app.notice.taken_out == [a] and speaker.new_words() == ["fale lenei"]
   expect speaker.press("3").contains("reserved      ʻO le fale.")
   _ = speaker.press("u")
   expect speaker.app.course == start

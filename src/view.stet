@@ -1,7 +1,7 @@
 // What the screen shows, and what each key does.
 import extra/term_ui as ui
 import extra/tui { Style }
-import ./app { App }
+import ./app { App, Notice }
 import ./card { flag, muted }
 import ./editor
 import ./listing { Item, Tab }
@@ -43,12 +43,7 @@ pub fn show(edit app: App) {
   ui.column(padding: (1, 0), () => {
     if not app.not_in_sheet.is_empty() { show_missing_count(app.not_in_sheet.size) }
     if not app.new_alsos.is_empty() { show_new_also_count(app.new_alsos.size) }
-    ui.label(app.notice)
-    if app.has_merged {
-      ui.text("Two sentences became one, and u separates them.", style: flag)
-    }
-
-    if not app.taken_out.is_empty() { show_taken_out(app.taken_out) }
+    show_notice(app.notice)
     ui.key_help()
   })
 
@@ -71,6 +66,15 @@ fn show_missing_count(count: Size) {
 fn show_new_also_count(count: Size) {
   counted = count.with_noun("new Also", "new Alsos")
   ui.text("{counted} went into the lessons. Press 3 to check the Waiting tab.", style: unchecked)
+}
+
+fn show_notice(notice: Notice) {
+  ui.label(notice.message)
+  if notice.has_merged {
+    ui.text("Two sentences became one, and u separates them.", style: flag)
+  }
+
+  if not notice.taken_out.is_empty() { show_taken_out(notice.taken_out) }
 }
 
 fn show_taken_out(sentences: [Sentence]) {

@@ -77,7 +77,7 @@ test "saving a sentence takes its Samoan out of the lessons, and one undo puts i
   var speaker = Speaker(Course.new(vocabulary("ʻo le"), [a, b, c]))
   screen = speaker.press("aa3s")
   expect screen.contains("1 sentence was taken out of the lessons")
-  expect speaker.app.taken_out == [a] and speaker.app.course.waiting() == [a]
+  expect speaker.app.notice.taken_out == [a] and speaker.app.course.waiting() == [a]
   expect speaker.app.course.order.steps.map(step => step.new_words) == [["maota", "lenei"]]
   expect speaker.press("1").contains("No waiting sentence")
 
@@ -235,7 +235,7 @@ test "a key decides only the selected sentence or its Samoan, and can be saved a
       key == "s" and selected is some(saved) and as_written(saved) == as_written(other)
     })
 
-    expect speaker.app.taken_out == taken_out
+    expect speaker.app.notice.taken_out == taken_out
     expect speaker.app.course.order.sentences().filter(other => selected != other)
       == others.filter(other => not taken_out.has(other))
     for other in before.sentences {
