@@ -7,13 +7,11 @@ import ./sentence { Sentence }
 import ./sheet { Sheet }
 
 // What it takes to undo a decision. `taken_out` has the other sentences that it took out of the
-// lessons, with their places, in order. They go back last, so `status_before` doesn't count them.
-data Move {
-  sentence: Sentence,
-  status_before: Status,
-  taken_out: List<(Sentence, Size)> = [],
-  correction: Overwritten? = none,
-}
+// lessons, with their places, in order.
+data Move { sentence: Sentence, replaced: Replaced, taken_out: List<(Sentence, Size)> = [] }
+
+// A decision replaces either a sentence's status or its text.
+type Replaced = status(Status) | text(Overwritten)
 
 data NotCorrected { reason: Text }
 
@@ -91,7 +89,7 @@ pub fn App.other_translations(self) -> List<Text> {
 pub fn App.accept(edit self) {
   sentence = @selected_sentence() else return
   place = if @items[@selected] is :offer(offer) { offer.place } else { @course.order.steps.size }
-  move = Move { sentence, status_before: @course.status(sentence) }
+  move = Move { sentence, replaced: :status(@course.status(sentence)) }
   @course.accept(sentence, place) catch refusal {
     @notice = Notice { message: explain_refusal(refusal) }
     return
@@ -116,22 +114,29 @@ pub fn App.remove(edit self) { @move_selected(:waiting) }
 
 fn App.move_selected(edit self, status: Status) {
   sentence = @selected_sentence() else return
-  move = Move.before(@course, sentence, status)
+  taken_out = others_displaced(@course, sentence, status)
+  before = status_without(@course.status(sentence), taken_out)
+  move = Move { sentence, replaced: :status(before), taken_out }
   @course.set_status(sentence, status)
   @record(move, "{outcome(status)}: {sentence.samoan}")
 }
 
-fn Move.before(course: Course, sentence: Sentence, status: Status) -> Move {
-  var move = Move { sentence, status_before: course.status(sentence) }
+// Returns the other sentences that have to leave the lessons if this one has that status.
+fn others_displaced(course: Course, sentence: Sentence, status: Status) -> List<(Sentence, Size)> {
+  var found = List<(Sentence, Size)>()
   for place, step in course.order.steps {
-    if step.sentence == sentence {
-      move.status_before = :accepted(place - move.taken_out.size)
-    } else if is_displaced(step.sentence, sentence, status) {
-      move.taken_out.push((step.sentence, place))
+    if step.sentence != sentence and is_displaced(step.sentence, sentence, status) {
+      found.push((step.sentence, place))
     }
   }
 
-  move
+  found
+}
+
+// Undo puts a sentence back before those that it took out, so its place mustn't count them.
+fn status_without(status: Status, taken_out: [(Sentence, Size)]) -> Status {
+  :accepted(place) = status else return status
+  :accepted(place - taken_out.count(((_, other_place)) => other_place < place))
 }
 
 pub fn App.start_draft(edit self) {
@@ -155,12 +160,10 @@ fn App.correct(edit self, sentence: Sentence, samoan: Str, translation: Str) {
   }
 
   if text == sentence { return }
-  status = @course.status(sentence)
   move = Move {
     sentence,
-    status_before: status,
-    taken_out: Move.before(@course, text, status).taken_out,
-    correction: @course.overwritten_by(sentence, text),
+    replaced: :text(@course.overwritten_by(sentence, text)),
+    taken_out: others_displaced(@course, text, @course.status(sentence)),
   }
 
   is_merge = @course.merge_if_corrected(sentence, text) is not none
@@ -185,12 +188,12 @@ pub fn App.can_undo(self) -> Bool { not @history.is_empty() }
 
 pub fn App.undo(edit self) {
   move = @history.pop() else return
-  if move.correction is some(overwritten) {
-    if move.status_before is not :waiting { @course.set_status(overwritten.text, :waiting) }
-    @course.restore_text(overwritten)
+  match move.replaced {
+    :status(before) => @course.set_status(move.sentence, before)
+    :text(overwritten) => @course.undo_correction(overwritten)
   }
 
-  @course.set_status(move.sentence, move.status_before)
+  // These go back last, since they were reserved until now.
   for (other, place) in move.taken_out { @course.set_status(other, :accepted(place)) }
   @note_change(Notice { message: "Undone: {move.sentence.samoan}" })
 }

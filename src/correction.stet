@@ -153,12 +153,14 @@ pub fn Course.order_if_corrected(self, sentence: Sentence, text: Sentence) -> Or
   corrected
 }
 
-// What a correction overwrites. `positions` has the sentence, and any other that already had the
-// new `text`, with where they were in `sentences`. `earlier` has the texts it was corrected from.
+// What's overwritten when `sentence` is corrected to `text`.
 pub type Overwritten {
   sentence: Sentence,
-  pub readonly text: Sentence,
+  text: Sentence,
+  status: Status,
+  // Where the sentence was among the course's sentences, and any other that already had the text.
   positions: List<(Size, Sentence)>,
+  // The texts that the sentence had been corrected from.
   earlier: List<Sentence>,
 }
 
@@ -168,13 +170,16 @@ pub fn Course.overwritten_by(self, sentence: Sentence, text: Sentence) -> Overwr
     if @sentences.position(one) is some(at) { positions.push((at, one)) }
   }
 
+  positions.sort_by(((at, _)) => at)
   earlier = @corrections.filter((_, current) => current == sentence).keys()
-  Overwritten { sentence, text, positions: positions.sorted_by(((at, _)) => at), earlier }
+  Overwritten { sentence, text, status: @status(sentence), positions, earlier }
 }
 
-// Takes back the latest correction. The sentence comes back waiting, so if it has a decision of its
-// own, remove that first and make it again afterward.
-pub fn Course.restore_text(edit self, overwritten: Overwritten) {
+// Takes back the latest correction. Any sentences that it took out of the lessons still wait.
+pub fn Course.undo_correction(edit self, overwritten: Overwritten) {
+  // If the sentence was waiting, any decision is that of the one that it joined, which keeps it.
+  if overwritten.status is not :waiting { @set_status(overwritten.text, :waiting) }
+
   var sentences = @sentences.keys().filter(one => one != overwritten.text)
   for (at, one) in overwritten.positions { sentences.insert(at, one) }
 
@@ -182,6 +187,7 @@ pub fn Course.restore_text(edit self, overwritten: Overwritten) {
   _ = corrections.swap_remove(overwritten.sentence)
   for text in overwritten.earlier { corrections[text] = overwritten.sentence }
   self = Course.resume(@order.starting, sentences, @order.sentences(), @piles, corrections)
+  @set_status(overwritten.sentence, overwritten.status)
 }
 
 // Returns the sentence that a row with this text stands for.
