@@ -94,9 +94,10 @@ pub fn new_alsos(folder: Path, course: Course, sheet: Sheet) -> Set<Sentence> {
   also.newly_shown(course, before, report.lessons(course, sheet))
 }
 
-// The lock doesn't reach other computers, so in a synced folder their decisions can arrive at any
-// time. Returns the file's contents, or none if it's missing.
-fn refuse_other_decisions(folder: Path, own: OwnDecisions) -> List<u8>? {
+// Returns the contents of decisions.json, or none if it's missing, and fails if they aren't this
+// run's own. The lock doesn't reach other computers, so in a synced folder their decisions can
+// arrive at any time.
+fn read_own_decisions(folder: Path, own: OwnDecisions) -> List<u8>? {
   claim if succeeds {
     (any io.read(_, _) returned contents { own.latest == contents or own.attempted == contents })
       or any io.read(_, _) failed e { e.reason is :missing }
@@ -111,13 +112,16 @@ fn refuse_other_decisions(folder: Path, own: OwnDecisions) -> List<u8>? {
   fail Failure { message: "{decisions_file} was changed elsewhere" }
 }
 
+// Writes decisions.json, and then the reports.
 pub fn save(folder: Path, course: Course, sheet: Sheet, edit own: OwnDecisions) {
-  claim before io.save(_, _, _) { refuse_other_decisions returned _ }
+  claim before io.save(_, _, _) { read_own_decisions returned _ }
   claim never uses files except [files.read, io.save]
   claim if succeeds or old own.latest is not none { own.latest is not none }
 
   contents = decisions.encode(course).into_bytes()
-  if refuse_other_decisions(folder, own) is some(found) { own.latest = found }
+
+  // If a failed write reached the file, that has to stay our own once `attempted` is replaced.
+  if read_own_decisions(folder, own) is some(found) { own.latest = found }
   own.attempted = contents
   io.save("{folder}/{decisions_file}", contents) catch e { fail file_failure(e) }
   own = OwnDecisions { latest: contents }
@@ -127,11 +131,11 @@ pub fn save(folder: Path, course: Course, sheet: Sheet, edit own: OwnDecisions) 
 // A file that was saved can be deleted or replaced afterward. This writes it again if it's missing.
 // Someone else's file is a failure only if this run has decisions of its own to lose.
 pub fn keep_decisions(folder: Path, own: OwnDecisions, has_decided: Bool) {
-  claim before io.save(_, _, _) { refuse_other_decisions returned none }
+  claim before io.save(_, _, _) { read_own_decisions returned none }
   claim never uses files except [files.read, io.save]
 
   contents = own.latest else return
-  found = refuse_other_decisions(folder, own) catch failure {
+  found = read_own_decisions(folder, own) catch failure {
     if has_decided { fail failure }
     return
   }
@@ -141,10 +145,12 @@ pub fn keep_decisions(folder: Path, own: OwnDecisions, has_decided: Bool) {
   }
 }
 
+// The reports mustn't replace those that go with someone else's decisions, so this makes a check of
+// its own. A start calls it with no save, and in a save, their file can arrive just after ours.
 pub fn write_reports(folder: Path, course: Course, sheet: Sheet, own: OwnDecisions) {
-  claim before io.save(_, _, _) { refuse_other_decisions returned _ }
+  claim before io.save(_, _, _) { read_own_decisions returned _ }
 
-  _ = refuse_other_decisions(folder, own)
+  _ = read_own_decisions(folder, own)
   write_report("{folder}/{lessons_file}", report.lessons(course, sheet))
   write_report("{folder}/{words_file}", report.words_needed(course))
   write_report("{folder}/{rows_file}", report.rows_to_fix(course, sheet))
