@@ -39,7 +39,7 @@ pub type App {
   // The editor is open while there's a draft.
   pub draft: Draft? = none,
   pub readonly notice: Notice,
-  // Counts the changes to the course, so that main knows when to save.
+  // Counts this run's changes to the course, so that main knows when to save.
   pub readonly revision: Size = 0,
   history: List<Move> = [],
 }
@@ -183,6 +183,9 @@ fn explain_objection(objection: Objection) -> Text {
     :respectful => "the same Samoan is saved for respectful speech"
   }
 }
+
+// A decision counts even if it has been undone.
+pub fn App.has_decided_in_this_run(self) -> Bool { @revision > 0 }
 
 pub fn App.can_undo(self) -> Bool { not @history.is_empty() }
 

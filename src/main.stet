@@ -31,10 +31,12 @@ type State {
   saved_revision: Size = 0,
   save_failure: Failure? = none,
 }
+  // Once this run has saved a decision, it knows what the file should hold.
   claim if @saved_revision > 0 { @own_decisions.latest is not none }
 
+fn State.has_unsaved_changes(self) -> Bool { @saved_revision != @app.revision }
+
 fn save_changes(path: Path, edit state: State) {
-  if state.saved_revision == state.app.revision { return }
   folder.save(path, state.app.course, state.app.sheet, edit state.own_decisions)
   state.saved_revision = state.app.revision
   state.save_failure = none
@@ -42,6 +44,7 @@ fn save_changes(path: Path, edit state: State) {
 
 // This saves a decision before the screen confirms it, or else warns until it can.
 fn autosave(path: Path, edit state: State) {
+  if not state.has_unsaved_changes() { return }
   if state.save_failure is none or ui.every("save again", save_retry_interval) {
     save_changes(path, edit state) catch failure { state.save_failure = failure }
   }
@@ -51,14 +54,7 @@ fn autosave(path: Path, edit state: State) {
   }
 }
 
-fn save_on_leaving(path: Path, edit state: State) {
-  if state.saved_revision == state.app.revision {
-    folder.keep_decisions(path, state.own_decisions, has_decided: state.app.revision > 0)
-  } else {
-    save_changes(path, edit state)
-  }
-}
-
+// On leaving, this sees that the decisions are in their file, or else prints them and fails.
 fn save_or_print(path: Path, edit state: State) {
   claim if succeeds {
     old state.saved_revision == state.app.revision or folder.save returned _
@@ -68,12 +64,17 @@ fn save_or_print(path: Path, edit state: State) {
 
   // Having saved a decision earlier isn't enough. Leaving writes the file, or finds it unchanged.
   spec own = old state.own_decisions
-  claim if succeeds and state.app.revision > 0 {
+  spec has_decided = old state.app.revision > 0
+  claim if succeeds and has_decided {
     io.save returned _
       or any io.read(_, _) returned contents { own.latest == contents or own.attempted == contents }
   }
 
-  save_on_leaving(path, edit state) catch failure {
+  (if state.has_unsaved_changes() {
+    save_changes(path, edit state)
+  } else {
+    folder.keep_decisions(path, state.own_decisions, state.app.has_decided_in_this_run())
+  }) catch failure {
     Console.print(decisions.encode(state.app.course))
     fail Failure { message: "can't save, so decisions.json is printed above: {failure.message}" }
   }
