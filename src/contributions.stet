@@ -31,7 +31,7 @@ fn read_rows(text: Str, edit messages: List<Text>) -> List<SheetRow> {
   while reader.next() {
     // U+0085 counts as a space, but it's a damaged mark too.
     is_blank = reader.row.all(cell => cell.is_blank())
-    if is_blank and damage.what_to_fix(reader.row[samoan]) is none { continue }
+    if is_blank and not damage.is_damaged(reader.row[samoan]) { continue }
     sentence = read_row(reader.row[samoan], reader.row[translation]) catch bad {
       messages.extend(bad.faults.map(fault => "line {reader.line}: {fault}"))
       continue

@@ -9,6 +9,10 @@ table Damage         | remedy: Str {
   wrong_encoding     | "the text seems to have been read in the wrong encoding, so type it again"
 }
 
+pub fn is_damaged(samoan: Str) -> Bool {
+  samoan.words().any(part => Damage.all.any(damage => has_damage(part, damage)))
+}
+
 // Says what to fix in the text, or returns none if its marks look sound.
 pub fn what_to_fix(samoan: Str) -> Text? {
   fixes = Damage.all.filter_map(damage => {
@@ -31,14 +35,24 @@ fn quoted(text: Str) -> Text {
   "“{shown.join("")}”"
 }
 
-fn has_damage(text: Str, damage: Damage) -> Bool {
-  standard = spelling.standardize(text)
+fn has_damage(part: Str, damage: Damage) -> Bool {
+  standard = spelling.standardize(part)
+  match damage {
+    // Unicode classes the glottal stop as a letter.
+    :lost_mark => has_pair(standard, (char, next) => char == '?' and unicode.is_letter(next))
+    :unreadable_mark => standard.contains("\u{fffd}")
+    :stray_glottal_stop =>
+      has_pair(standard, (char, next) => char == glottal_stop and not is_vowel(next))
+    // Joining a letter to its accents can hide one of the signs, or make one.
+    :wrong_encoding => is_misread(part) or is_misread(standard)
+  }
+}
 
-  // Joining a letter to its accents can hide one of these signs, or make one.
-  if damage is :wrong_encoding { return is_misread(text) or is_misread(standard) }
-  chars = standard.char_list()
+// Whether any character and the next one pass the test. A space stands in after the last.
+fn has_pair(text: Str, is_match: fn(Char, Char) -> Bool) -> Bool {
+  chars = text.char_list()
   for at, char in chars {
-    if damage_at(char, chars.get(at + 1) else ' ') == damage { return true }
+    if is_match(char, chars.get(at + 1) else ' ') { return true }
   }
 
   false
@@ -51,12 +65,5 @@ fn is_misread(text: Str) -> Bool {
 }
 
 fn is_c1_control(char: Char) -> Bool { char is '\u{80}'..='\u{9f}' }
-
-// Unicode classes the glottal stop as a letter.
-fn damage_at(char: Char, next: Char) -> Damage? {
-  if char == '?' and unicode.is_letter(next) { return :lost_mark }
-  if char == '\u{fffd}' { return :unreadable_mark }
-  if char == glottal_stop and not is_vowel(next) { :stray_glottal_stop } else { none }
-}
 
 fn is_vowel(char: Char) -> Bool { "aeiouAEIOU".bytes.has(unicode.nfd("{char}")[0]) }

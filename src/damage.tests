@@ -41,3 +41,8 @@ test "a control character is named by its code, whatever else is wrong with its 
   fix = what_to_fix("\u{9b}va?a") else ""
   expect fix.count("“<U+009B>va?a”") == 2 and not fix.has_controls()
 }
+
+test "any kind of damage makes text damaged, and ordinary spaces don't" {
+  for text in ["le va?a", "le �ava", "le ʻ ava", " \u{85} "] { expect is_damaged(text) }
+  for text in ["", " \t\u{a0}", "ʻO le vaʻa?"] { expect not is_damaged(text) }
+}
