@@ -8,6 +8,8 @@ import ./spelling { Word }
 
 pub const sentences_per_lesson = 8
 
+const also_label = "Also: "
+
 pub fn lessons(course: Course, sheet: Sheet) -> Text {
   var sections = List<Text>()
   for entries in taught_entries(course, sheet).chunks(sentences_per_lesson) {
@@ -42,10 +44,27 @@ fn section(title: Str, entries: [Text]) -> Text {
   "{title}\n{"=".repeat(title.size)}\n\n{entries.join("\n")}"
 }
 
+// `read_entries` has to understand this layout, and any that an earlier version left in a folder.
 fn entry(sentence: Sentence, new_words: [Word], other_translations: [Text] = []) -> Text {
-  also = other_translations.map(translation => "    Also: {translation}\n").join("")
+  also = other_translations.map(translation => "    {also_label}{translation}\n").join("")
   note = if new_words.is_empty() { "Practice" } else { "New: {new_words.join(", ")}" }
   "{sentence.samoan}\n    {sentence.translation}\n{also}    {note}\n"
+}
+
+// Reads back what `entry` wrote, as pairs of a Samoan and a translation. A line is known by its
+// place, since a sentence's own translation could begin with the label.
+pub fn read_entries(lessons: Str) -> Set<(Text, Text)> {
+  var found = Set<(Text, Text)>()
+  for entry in lessons.lines().split_where(line => line.is_blank()) {
+    [samoan, own, ..] = entry else continue
+    found.add((Text(samoan.trim()), Text(own.trim())))
+    for line in entry[2..] {
+      other = line.trim().strip_prefix(also_label) else continue
+      found.add((Text(samoan.trim()), Text(other)))
+    }
+  }
+
+  found
 }
 
 pub const shortage_key = "These words have fewer than {shortage.examples_wanted} usable sentences. "
