@@ -67,7 +67,7 @@ pub fn read_entries(lessons: Str) -> Set<(Text, Text)> {
   found
 }
 
-pub const shortage_key = "These words have fewer than {shortage.examples_wanted} usable sentences. "
+const shortage_key = "These words have fewer than {shortage.examples_wanted} usable sentences. "
   + "A sentence is stuck if no order of lessons reaches it one new word at a time."
 
 pub fn words_needed(course: Course) -> Text {

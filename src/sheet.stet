@@ -26,8 +26,8 @@ pub fn Sheet.missing(self, course: Course) -> Set<Sentence> {
     if not @texts.has(sentence) { found.add(sentence) }
   }
 
-  for earlier, latest in course.corrections {
-    if @texts.has(earlier) { found.swap_remove(latest) }
+  for earlier, current in course.corrections {
+    if @texts.has(earlier) { found.swap_remove(current) }
   }
 
   found
