@@ -108,13 +108,12 @@ pub fn Order.flagged_count(self) -> Size { @steps.count(step => step.is_flagged(
 
 // Returns the steps that learners see.
 pub fn Order.taught(self) -> List<Step> {
-  // These are just the accepted sentences with at most one new word, and the rest are flagged.
-  claim every step in result { @steps.has(step) }
+  // An accepted sentence is taught if it has at most one new word, and otherwise it's flagged.
   claim every step in @steps {
     result.has(step) == (step.new_words.size <= 1) and result.has(step) != step.is_flagged()
   }
 
-  // They keep their order, and none is repeated.
+  // Nothing else is taught. They keep their order, and none is repeated.
   claim result == @steps.filter(step => step.new_words.size <= 1)
 
   claim every place in 0..result.size { adds_at_most_one_word(@starting, result, place) }
