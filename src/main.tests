@@ -119,6 +119,37 @@ test "a course is reviewed from its folder" with scenarios {
   })
 }
 
+test "the first lesson comes out as README.md shows" with scenarios {
+  with_course([this_boy, residence, "ʻO le fale.,The boat.", boy], () => {
+    program = open_course()
+    press(program, "a", "Accepted: ʻO le tama.")
+    press(program, "s", "Saved for respectful speech: ʻO le maota.")
+    press(program, "r", "Rejected: ʻO le fale.")
+    press(program, "a", "Accepted: ʻO le tama lenei.")
+    expect leave(program) == 0
+    expect file("lessons.txt") == """
+      Lesson 1
+      ========
+
+      ʻO le tama.
+          The boy.
+          New: tama
+
+      ʻO le tama lenei.
+          This is the boy.
+          New: lenei
+
+      Respectful speech
+      =================
+
+      ʻO le maota.
+          The residence.
+          New: maota
+
+      """
+  })
+}
+
 test "marks in the volunteers' two files reach the lessons, however they're typed" with scenarios {
   with_course([this_boy, boy, residence], () => {
     write_file("course/starting-words.txt", "\u{feff}'O, LE\r\ntama\u{304} ava")
