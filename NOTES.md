@@ -64,8 +64,8 @@ These are the ones that neither SPEC.md nor README.md gives.
 - A tie in score goes to the sentence with fewer different words, and then to the earlier row.
 - A flagged sentence teaches nothing, so those that relied on it may be flagged too. Taking a word
   out of the starting vocabulary also flags the sentences that now break the order.
-- Every tab that a repair can be accepted from lists its repairs first. They aren't scored: the one
-  for the earliest flag comes first, and then the earlier row.
+- A repair goes to the same place whichever tab it's accepted from, and each of those tabs lists its
+  repairs first. They aren't scored: the earliest flag's comes first, and then the earlier row.
 
 ### Rejected and respectful sentences
 - A rejection covers just that sentence, since its translation may have been the reason.
