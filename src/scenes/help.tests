@@ -1,0 +1,52 @@
+// The help, and the files that the program tells a volunteer to look for.
+import server/scenarios { HostProcess, read_file }
+import /src/keyboard { retranslate }
+import /src/listing { Tab }
+import /src/main { file, hose, leave, open_course, press, screen_of, with_course }
+
+// Opens the help, and returns the text inside its border as one line.
+fn open_help(program: HostProcess) -> Text {
+  press(program, "?", "Change tab")
+  lines = screen_of(program).lines().map(line => line.char_list())
+
+  // The help is 64 columns wide, in the middle of 80.
+  framed = lines.filter(line => line.get(8) == '│' and line.get(71) == '│')
+  inside = framed.map(line => line[9..71].map(char => "{char}").join(""))
+  inside.join(" ").words().list().join(" ")
+}
+
+// Returns each word that has a dot inside it.
+fn files_named(text: Str) -> List<Text> {
+  punctuation = ascii_set(".,:")
+  text.words().map(word => Text(word.trim_chars(punctuation))).filter(word => word.has('.'))
+}
+
+test "the whole help fits on any tab, and ends with three files that are in the folder"
+    with scenarios {
+  with_course([hose], () => {
+    program = open_course()
+    tab = each(Tab.all)
+    press(program, "{tab.key}", "╭ {tab.title}")
+    help = open_help(program)
+    expect help.starts_with("1-6 Change tab")
+    expect help.ends_with(
+      "Each decision is saved at once. The results are in lessons.txt, words-needed.txt and "
+        + "rows-to-fix.txt, in the course's folder."
+    )
+    expect files_named(help).all(name => read_file("course/{name}") is not none)
+    expect leave(program, :ctrl_c) == 0
+  })
+}
+
+test "the last file that the help names lists a corrected row" with scenarios {
+  with_course([hose], () => {
+    program = open_course()
+    press(program, retranslate("The house."), "Corrected")
+    expect files_named(open_help(program)).last() == "rows-to-fix.txt"
+    expect file("rows-to-fix.txt").ends_with(
+      "Line 2 says\n    ʻO le fale.\n    The hose.\nand should say\n    ʻO le fale.\n    The house.\n"
+    )
+    expect read_file("course/items-to-fix.txt") is none
+    expect leave(program, :ctrl_c) == 0
+  })
+}
