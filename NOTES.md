@@ -30,6 +30,10 @@
     never shows the same translation twice, counting its own.
 12. A start never adds a waiting sentence's translation to the lessons without my being told.
 
+### The help
+13. The files that the help names are exactly the reports that the program writes, under the same
+    names.
+
 ## Other rules
 These are the ones that neither SPEC.md nor README.md gives.
 

@@ -292,6 +292,8 @@ Only tested:
   and after each start, on random courses.
 - The screen, the editor and its preview, what each key does, and undo. That includes putting an
   accepted sentence at the place that the queue found for it, from any tab.
+- That the help names exactly the reports that the program writes. It's compared with the files in
+  the course's folder, after random decisions.
 - Marking a decision as unsaved, keeping decisions and corrections from one run to the next, and
   saving through kills, power cuts and a full disk. So is putting back a missing decisions.json
   after a run in which you only looked.

@@ -1,8 +1,12 @@
 // The help, and the files that the program tells a volunteer to look for.
-import server/scenarios { HostProcess, read_file }
+import random
+import server/scenarios { HostProcess, main_host, read_file, run_command, write_file }
 import /src/keyboard { retranslate }
 import /src/listing { Tab }
-import /src/main { file, hose, leave, open_course, press, screen_of, with_course }
+import /src/main {
+  boy, file, hose, leave, open_course, press, printed_by, screen_of, this_boy, with_course,
+  written_files,
+}
 
 // Opens the help, and returns the text inside its border as one line.
 fn open_help(program: HostProcess) -> Text {
@@ -17,8 +21,13 @@ fn open_help(program: HostProcess) -> Text {
 
 // Returns each word that has a dot inside it.
 fn files_named(text: Str) -> List<Text> {
-  punctuation = ascii_set(".,:")
+  punctuation = ascii_set(".,:\"")
   text.words().map(word => Text(word.trim_chars(punctuation))).filter(word => word.has('.'))
+}
+
+fn files_in_folder() -> List<Text> {
+  paths = main_host().edit_disk(disk => disk.files.keys())
+  paths.filter_map(path => Text(try path.strip_prefix("course/")))
 }
 
 test "the whole help fits on any tab, and ends with three files that are in the folder"
@@ -48,5 +57,41 @@ test "the last file that the help names lists a corrected row" with scenarios {
     )
     expect read_file("course/items-to-fix.txt") is none
     expect leave(program, :ctrl_c) == 0
+  })
+}
+
+test "the help names exactly the reports that were written, after any decisions" (seed: u64)
+    with scenarios {
+  var rng = random.new(seed)
+  actions = [Text("a"), "r", "s", "x", "u", retranslate("0")]
+  with_course([hose, boy, this_boy], () => {
+    given = files_in_folder()
+    program = open_course()
+    for _ in 0..rng.below(6) {
+      tab = Tab.all[rng.below(Tab.all.size)]
+      program.type_text("{tab.key}{actions[rng.below(actions.size)]}")
+    }
+
+    named = files_named(open_help(program))
+    expect leave(program, :ctrl_c) == 0
+    reports = files_in_folder().filter(name => not given.has(name) and name != "decisions.json")
+    expect named.sorted() == reports.sorted()
+  })
+}
+
+test "any file that the usage, a report or a failed save names is in the folder" with scenarios {
+  with_course([hose], () => {
+    program = open_course()
+    press(program, retranslate("The house."), "Corrected")
+    contents = written_files().map(text => text else panic("one is missing")).join("\n")
+    write_file("course/decisions.json", "someone else's")
+    press(program, "a", "NOT SAVED")
+    warning = screen_of(program)
+    expect leave(program) == 1
+    for text in [run_command("--help").stdout, contents, warning, printed_by(program)] {
+      named = files_named(text)
+      expect not named.is_empty()
+      expect named.filter(name => not files_in_folder().has(name)) == []
+    }
   })
 }
