@@ -12,9 +12,9 @@ import ./spelling { Word }
 const sentences_file = "sentences.csv"
 const starting_file = "starting-words.txt"
 const decisions_file = "decisions.json"
-const lessons_file = "lessons.txt"
-const words_file = "words-needed.txt"
-const rows_file = "rows-to-fix.txt"
+pub const lessons_file = "lessons.txt"
+pub const words_file = "words-needed.txt"
+pub const rows_file = "rows-to-fix.txt"
 
 pub data Failure { message: Text }
 

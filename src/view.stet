@@ -4,6 +4,7 @@ import extra/tui { Style }
 import ./app { App, Notice }
 import ./card { flag, muted }
 import ./editor
+import ./folder { lessons_file, rows_file, words_file }
 import ./listing { Item, Tab }
 import ./order { Order }
 import ./report { sentences_per_lesson }
@@ -26,7 +27,7 @@ const help = """
 
   A sentence is flagged when it's left with two or more new words. The queue then offers any repairs first.
 
-  Each decision is saved at once. The results are in lessons.txt, words-needed.txt and items-to-fix.txt, in the course's folder.
+  Each decision is saved at once. The results are in {lessons_file}, {words_file} and {rows_file}, in the course's folder.
   """
 
 const missing = Style { color: :magenta }
