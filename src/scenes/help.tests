@@ -1,7 +1,7 @@
 // The help, and the files that the program tells a volunteer to look for.
 import random
-import server/scenarios { HostProcess, main_host, read_file, run_command, write_file }
-import /src/keyboard { retranslate }
+import server/scenarios { HostProcess, becomes_true, main_host, read_file, run_command, write_file }
+import /src/keyboard { escape, retranslate }
 import /src/listing { Tab }
 import /src/main {
   boy, file, hose, leave, open_course, press, printed_by, screen_of, this_boy, with_course,
@@ -57,6 +57,19 @@ test "the last file that the help names lists a corrected row" with scenarios {
     )
     expect read_file("course/items-to-fix.txt") is none
     expect leave(program, :ctrl_c) == 0
+  })
+}
+
+test "closing the help with Esc leaves the screen and the files as they were" with scenarios {
+  with_course([hose], () => {
+    program = open_course()
+    press(program, "a", "Accepted: ʻO le fale.")
+    (screen, files) = (screen_of(program), written_files())
+    _ = open_help(program)
+    program.type_text(escape)
+    expect becomes_true(5s, () => screen_of(program) == screen)
+    expect written_files() == files
+    expect leave(program) == 0
   })
 }
 
