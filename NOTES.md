@@ -87,6 +87,7 @@ These are the ones that neither SPEC.md nor README.md gives.
 
 ### Corrections
 - On the Words needed tab, `e` opens the example sentence that's shown.
+- In the editor, a pasted `=` stays as it is.
 - The editor shows the new words and flags even of text that Enter would refuse, if it has words.
 - Typing that's tidied back to the same text is no correction, and leaves nothing to undo.
 - A sentence that was saved with damaged marks needs them mended in any correction, even of its

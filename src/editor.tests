@@ -83,6 +83,12 @@ test "= lengthens just a plain vowel, and only if it's typed" {
   expect speaker.typed().0 == expected
 }
 
+test "the field shows tama= if that's pasted, and tamā if it's typed" {
+  var speaker = Speaker(Course.new(vocabulary("ʻo le"), [Sentence.new("ʻO le fale.", "The hose.")]))
+  expect speaker.press("e{erase}{pasted("tama=")}").contains("Samoan      tama= ")
+  expect speaker.press("{erase}tama=").contains("Samoan      tamā ")
+}
+
 test "a paste is only text, whatever it holds" {
   var speaker = speaker_of([said("tama")])
   _ = speaker.press("e{erase}{pasted("le\r\nq\tfale\r\n")}")
